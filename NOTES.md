@@ -1,0 +1,19 @@
+# Notes
+
+## Open questions
+- The spec doesn't say what values a piece gets when it has no fixed value and its injections do
+  balance. Only their differences are determined, so its lowest-numbered node is put at 0, and the
+  solution lists that node in `grounded`.
+- The spec doesn't say how exactly injections have to balance. As floats, 0.1 + 0.2 - 0.3 isn't 0,
+  so a piece may be off by as much as rounding could explain: the number of its nonzero injections,
+  times 2^-52, times the sum of their sizes. What's left over shows in the residual.
+
+## Rules that always hold
+1. The values that I fixed come back unchanged, whether or not the result converged.
+2. At every node that I didn't fix, the flows balance to within the reported residual.
+3. A result that isn't accurate is marked unconverged. A converged one has no NaN or overflow in it.
+4. A piece with no fixed value and unbalanced injections is refused, and I'm told exactly its nodes.
+   No other piece is refused.
+5. Each edge's flow is its conductance times the drop in value along it.
+6. Every parallel route counts toward a resistance, and a label never reaches a node that has no
+   route to it.
