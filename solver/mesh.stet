@@ -1,0 +1,146 @@
+// Gaussian elimination, done on the network itself. Removing a node replaces its links with links
+// among its neighbors, and records how to get its value back from theirs.
+//
+// A mesh's nodes are numbered from 0, and its last node is the ground, whose value is always 0.
+// Every node has to have a route to the ground.
+
+import ../network { Edge }
+
+type Link { node: Size, conductance: F64 }
+
+pub type Mesh {
+  // A list may repeat a neighbor, or name one that's gone, until `merge_parallel` tidies it. The
+  // ground is never removed, so its own list is left empty.
+  links: List<List<Link>>,
+  is_removed: List<Bool>,
+  // Scratch space for `merge_parallel`: where each neighbor was last put in a list.
+  positions: List<Size>,
+}
+
+pub fn Mesh.new(ground: Size, edges: [Edge]) -> Mesh {
+  var mesh = Mesh {
+    links: List.filled(ground + 1, List<Link>()),
+    is_removed: List.filled(ground + 1, false),
+    positions: List.filled(ground + 1, Size(0)),
+  }
+
+  for edge in edges { mesh.join(edge.from, edge.to, edge.conductance) }
+  mesh
+}
+
+fn Mesh.ground(self) -> Size { @links.size - 1 }
+
+fn Mesh.join(edit self, a: Size, b: Size, conductance: F64) {
+  if a != @ground() { @links[a].push(Link { node: b, conductance }) }
+  if b != @ground() { @links[b].push(Link { node: a, conductance }) }
+}
+
+// Leaves a node with one link to each of its neighbors, and returns how many it has.
+fn Mesh.merge_parallel(edit self, node: Size) -> Size {
+  edit links = @links[node]
+  var kept: Size = 0
+  for at in 0..links.size {
+    link = links[at]
+    if @is_removed[link.node] { continue }
+    position = @positions[link.node]
+    if position < kept and links[position].node == link.node {
+      links[position].conductance += link.conductance
+    } else {
+      @positions[link.node] = kept
+      links[kept] = link
+      kept += 1
+    }
+  }
+
+  links.truncate(kept)
+  kept
+}
+
+// Removes a node whose links have been merged, and returns them.
+fn Mesh.remove(edit self, node: Size, edit removals: Removals) -> List<Link> {
+  links = replace(edit @links[node], [])
+  @is_removed[node] = true
+  removals.record(node, links)
+  links
+}
+
+// Merges parallel links, and removes dead ends and nodes between two links in series, until there
+// are none. This is exact, and takes time in proportion to the mesh's size.
+pub fn Mesh.simplify(edit self) -> Removals {
+  var removals = Removals {}
+
+  // A removal costs a node at most one neighbor. So a hub isn't looked at again until it has seen
+  // nearly as many removals as it has links, which pays for the look.
+  var least_degree = List.filled(@ground(), 0)
+  var waiting = List.filled_by(@ground(), at => Size(@ground() - 1 - at))
+  while waiting.pop() is some(node) {
+    least_degree[node] = @merge_parallel(node)
+    if least_degree[node] > 2 { continue }
+
+    links = @remove(node, edit removals)
+    if links is [a, b] {
+      @join(a.node, b.node, in_series(a.conductance, b.conductance))
+    }
+
+    for link in links {
+      if link.node == @ground() { continue }
+      least_degree[link.node] -= 1
+      if least_degree[link.node] == 2 { waiting.push(link.node) }
+    }
+  }
+
+  removals
+}
+
+// This order of operations keeps a very large or very small conductance in range.
+fn in_series(a: F64, b: F64) -> F64 { min(a, b) * (max(a, b) / (a + b)) }
+
+// The nodes that haven't been removed, apart from the ground.
+pub fn Mesh.remaining(self) -> List<Size> {
+  var nodes = List<Size>()
+  for node in 0..@ground() {
+    if not @is_removed[node] { nodes.push(node) }
+  }
+
+  nodes
+}
+
+// The nodes that were removed from a mesh, in order.
+pub type Removals { steps: List<Step> = [], shares: List<Share> = [] }
+
+// A removed node's total conductance, and where its neighbors are in `shares`.
+type Step { node: Size, conductance: F64, start: Size, end: Size }
+
+// The part of a removed node's conductance that led to one neighbor.
+type Share { node: Size, fraction: F64 }
+
+fn Removals.record(edit self, node: Size, links: [Link]) {
+  var conductance = 0.0
+  for link in links { conductance += link.conductance }
+
+  start = @shares.size
+  for link in links {
+    @shares.push(Share { node: link.node, fraction: link.conductance / conductance })
+  }
+
+  @steps.push(Step { node, conductance, start, end: @shares.size })
+}
+
+// Given the flow that's injected at each node, passes each removed node's on to its neighbors.
+pub fn Removals.pass_on(self, edit injected: [F64]) {
+  for step in @steps {
+    flow = injected[step.node]
+    for share in @shares[step.start..step.end] { injected[share.node] += share.fraction * flow }
+  }
+}
+
+// Takes what `pass_on` left, with values in place of the remaining nodes' flows, and works out the
+// values of the ground and the removed nodes.
+pub fn Removals.fill_in(self, edit values: [F64]) {
+  values[values.size - 1] = 0.0
+  for step in reverse @steps {
+    var value = values[step.node] / step.conductance
+    for share in @shares[step.start..step.end] { value += share.fraction * values[share.node] }
+    values[step.node] = value
+  }
+}

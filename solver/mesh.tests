@@ -1,0 +1,33 @@
+fn mesh_of(ground: Size, edges: [(Int, Int, F64)]) -> Mesh {
+  Mesh(ground, edges.map(((from, to, conductance)) => Edge { from, to, conductance }))
+}
+
+test "links in series and in parallel are solved by removals alone" {
+  var mesh = mesh_of(3, [(0, 1, 1.0), (1, 0, 1.0), (1, 3, 2.0), (1, 2, 8.0)])
+  removals = mesh.simplify()
+  expect mesh.remaining().is_empty()
+
+  var values = [4.0, 0.0, 0.0, 0.0]
+  removals.pass_on(edit values)
+  removals.fill_in(edit values)
+  expect values == [4.0, 2.0, 2.0, 0.0]
+}
+
+test "a hub goes once the routes from it have merged" {
+  var edges = List<(Int, Int, F64)>()
+  for middle in 2..50 { edges.extend([(0, middle, 1.0), (middle, 1, 1.0)]) }
+  edges.push((1, 50, 1.0))
+
+  var mesh = mesh_of(50, edges)
+  _ = mesh.simplify()
+  expect mesh.remaining().is_empty()
+}
+
+test "a bridge between two routes is left, without what hangs from it" {
+  bridge = [(0, 1, 1.0), (0, 2, 1.0), (1, 2, 1.0), (1, 5, 1.0), (2, 5, 1.0)]
+  var mesh = mesh_of(5, bridge + [(0, 3, 1.0), (3, 5, 1.0), (3, 4, 1.0)])
+  _ = mesh.simplify()
+  expect mesh.remaining() == [0, 1, 2]
+}
+
+expect in_series(1e300, 1e-300) == 1e-300 and in_series(1e300, 1e300) == 5e299
