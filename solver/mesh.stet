@@ -4,6 +4,7 @@
 // A mesh's nodes are numbered from 0, and its last node is the ground, whose value is always 0.
 // Every node has to have a route to the ground.
 
+import random
 import ../network { Edge }
 
 type Link { node: Size, conductance: F64 }
@@ -103,6 +104,73 @@ pub fn Mesh.remaining(self) -> List<Size> {
   }
 
   nodes
+}
+
+// What's left of the mesh as a network of its own, in which `remaining()[n]` has the number n, and
+// the ground comes next.
+pub fn Mesh.remaining_edges(edit self) -> List<Edge> {
+  nodes = @remaining()
+  var numbers = List.filled(@links.size, nodes.size)
+  for number, node in nodes { numbers[node] = number }
+
+  var edges = List<Edge>()
+  for from, node in nodes {
+    _ = @merge_parallel(node)
+    for link in @links[node] {
+      to = numbers[link.node]
+      if from < to { edges.push(Edge { from, to, conductance: link.conductance }) }
+    }
+  }
+
+  edges
+}
+
+// Removes every node, inexactly. Done exactly, each removal would link every pair of the node's
+// neighbors, and the mesh would soon be dense. This links them by a random tree whose average is
+// those links, as in Gao, Kyng and Spielman's "Robust and Practical Solution of Laplacian Equations
+// by Approximate Elimination".
+pub fn Mesh.remove_all_roughly(edit self) -> Removals {
+  var removals = Removals {}, nodes = @remaining(), tails = List<F64>()
+  var rng = random.new(0)  // The same network always gets the same answer.
+  while not nodes.is_empty() {
+    // Nodes with few neighbors go first, since they add the least error.
+    var total_degree = 0
+    for node in nodes { total_degree += @merge_parallel(node) }
+    max_degree = total_degree.ceil_div(nodes.size)
+
+    for node in nodes {
+      if @merge_parallel(node) > max_degree { continue }
+      var links = @remove(node, edit removals)
+      @join_by_random_tree(edit links, edit tails, edit rng)
+    }
+
+    nodes.retain(node => not @is_removed[node])
+  }
+
+  removals
+}
+
+// Joins each neighbor to one that had a stronger link, chosen in proportion to that link.
+// `tails` is scratch space.
+fn Mesh.join_by_random_tree(
+  edit self,
+  edit links: [Link],
+  edit tails: List<F64>,
+  edit rng: random.Rng,
+) {
+  links.sort_with((a, b) => a.conductance < b.conductance)
+
+  // tails[n] is the conductance of the links from the nth on.
+  tails.clear()
+  tails.grow_to(links.size + 1, 0.0)
+  for at, link in reverse links { tails[at] = tails[at + 1] + link.conductance }
+
+  for at in 0..links.size - 1 {
+    stronger = tails[at + 1]
+    drawn = rng.float() * stronger
+    partner = at + 1 + tails[at + 2..].partition_point(tail => tail > drawn)
+    @join(links[at].node, links[partner].node, links[at].conductance * (stronger / tails[0]))
+  }
 }
 
 // The nodes that were removed from a mesh, in order.
