@@ -25,6 +25,12 @@ pub fn Error.of(imbalances: [F64], changes: [F64]) -> Error {
 
 pub fn Error.is_within(self, limit: Error) -> Bool { @flow <= limit.flow and @value <= limit.value }
 
+pub fn Error.is_finite(self) -> Bool { @flow.is_finite() and @value.is_finite() }
+
+pub fn Error.times(self, factor: F64) -> Error {
+  Error { flow: @flow * factor, value: @value * factor }
+}
+
 // What flows into the ground is no imbalance, so it's left out.
 fn total_size(imbalances: [F64]) -> F64 {
   math.sum_of(imbalances[..imbalances.size - 1], flow => flow.abs())

@@ -1,0 +1,172 @@
+// Held nodes cut a network into regions of free nodes that don't affect each other. Each is solved
+// by itself, so that a region with tiny flows is as accurate as one with huge ones.
+
+import math
+import ../network { Edge, Network }
+import ./system { Error, System }
+import ./wide { Wide }
+
+pub type Tolerance = F64 where 0.0 < it < 1.0
+
+pub data Options {
+  // The error that's allowed, as a fraction of the flow through the network and of its range of
+  // values.
+  tolerance: Tolerance = 1e-10,
+  // The most iterations to spend on any one region, for any one label.
+  max_iterations: Size = 1000,
+}
+
+pub type Region {
+  // The network's numbers for the free nodes. Here they're numbered by their positions in this
+  // list.
+  pub readonly nodes: List<Int>,
+  // The held node at the end of each edge that leaves the region. Here they follow the free nodes.
+  pub readonly border: List<Int>,
+  // `from` is always a free node.
+  edges: List<Edge>,
+  // This is built when it's first needed, since nothing flows in many regions.
+  system: System? = none,
+}
+
+pub fn regions_of(network: Network, is_held: [Bool]) -> List<Region> {
+  var regions = List<Region>(), numbers = List.filled(network.node_count(), 0)
+  for nodes in take network.pieces(is_held) {
+    for number, node in nodes { numbers[node] = number }
+
+    var edges = List<Edge>(), border = List<Int>()
+    for from, node in nodes {
+      for at in network.edges_at(node) {
+        conductance = network.edges[at].conductance
+        other = network.edges[at].other_end(node)
+        if is_held[other] {
+          edges.push(Edge { from, to: nodes.size + border.size, conductance })
+          border.push(other)
+        } else if from < numbers[other] {
+          edges.push(Edge { from, to: numbers[other], conductance })
+        }
+      }
+    }
+
+    regions.push(Region { nodes, border, edges })
+  }
+
+  regions
+}
+
+// `values` has one for each of the region's free nodes.
+pub data Settled { values: List<Wide>, iterations: Size, is_converged: Bool }
+
+// A round usually gains 13 digits, and a Wide has 32. The others are for a first guess whose flows
+// are far too large. A region that hasn't converged by then is beyond a Wide's precision.
+const max_rounds = 12
+
+// Finds the free nodes' values, given the border's and the flow that's injected at each free node.
+// Each round measures the imbalances in Wide numbers, and solves for a correction in plain floats.
+pub fn Region.settle(edit self, held: [F64], injected: [Wide], options: Options) -> Settled {
+  require held.size == @border.size, held.size > 0, injected.size == @nodes.size
+
+  guess = held[@strongest_tie()]
+  var values = List.filled(@nodes.size, Wide(guess))
+  if held.all(value => value == guess) and injected.all(flow => flow.rounded == 0.0) {
+    return Settled { values, iterations: 0, is_converged: true }
+  }
+
+  if @system is none { @system = @grounded() }
+  system = @system else panic("the system was just built")
+
+  for value in held { values.push(Wide(value)) }
+  var iterations: Size = 0, is_converged = false
+  for round in 0..=max_rounds {
+    balance = @balance(values, injected)
+    error = Error.of(balance.imbalances, system.estimate(balance.imbalances))
+
+    // The margin covers a grounded node, which collects the imbalances of the regions around it.
+    goal = Error { flow: balance.throughput, value: max(spread(values), error.value) }.times(
+      options.tolerance / 4.0
+    )
+
+    if not (error.is_finite() and goal.is_finite()) { break }
+    is_converged = error.is_within(goal) and balance.doubt(system) <= goal.value
+    is_spent = iterations > 0 and iterations == options.max_iterations
+    if is_converged or is_spent or round == max_rounds { break }
+
+    correction =
+      system.solve(balance.imbalances, goal.times(0.5), options.max_iterations - iterations)
+    for node in 0..@nodes.size {
+      values[node] = values[node].plus(Wide(correction.values[node]))
+    }
+
+    iterations += correction.iterations
+  }
+
+  values.truncate(@nodes.size)
+  Settled { values, iterations, is_converged }
+}
+
+// The position in `border` of the edge out of the region that has the most conductance.
+fn Region.strongest_tie(self) -> Int {
+  var strongest = 0, most = 0.0
+  for edge in @edges {
+    if edge.to >= @nodes.size and edge.conductance > most {
+      strongest = edge.to - @nodes.size
+      most = edge.conductance
+    }
+  }
+
+  strongest
+}
+
+// A correction leaves the border's values alone, so to it the whole border is the ground.
+fn Region.grounded(self) -> System {
+  ground = @nodes.size
+  System(ground, @edges.map(edge => Edge { ..edge, to: min(edge.to, ground) }))
+}
+
+fn spread(values: [Wide]) -> F64 {
+  var low = F64.infinity(), high = -F64.infinity()
+  for value in values {
+    offset = value.minus(values[0]).rounded
+    (low, high) = (min(low, offset), max(high, offset))
+  }
+
+  high - low
+}
+
+// The lists have an item for each free node, and then one for the ground.
+type Balance {
+  // The net flow into each node.
+  imbalances: List<F64>,
+  // The sum of the sizes of the flows at each node.
+  traffic: List<F64>,
+  // The flow that enters the region, and so also leaves it.
+  throughput: F64,
+}
+
+fn Region.balance(self, values: [Wide], injected: [Wide]) -> Balance {
+  ground = @nodes.size
+  var sums = injected + [Wide(0.0)]
+  var traffic = sums.map(flow => flow.rounded.abs())
+  injected_traffic = math.sum(traffic)
+  for edge in @edges {
+    flow = values[edge.from].minus(values[edge.to]).times(edge.conductance)
+    to = min(edge.to, ground)
+    sums[edge.from] = sums[edge.from].minus(flow)
+    sums[to] = sums[to].plus(flow)
+    traffic[edge.from] += flow.rounded.abs()
+    traffic[to] += flow.rounded.abs()
+  }
+
+  throughput = (injected_traffic + traffic[ground]) / 2.0
+  Balance { imbalances: sums.map(sum => sum.rounded), traffic, throughput }
+}
+
+// Estimates the largest error in a value that rounding or underflow could be hiding. That matters
+// only for nodes whose every route to the border is extremely weak.
+fn Balance.doubt(self, system: System) -> F64 {
+  epsilon = F64.epsilon()
+  hidden = List.filled_by(@imbalances.size, node => {
+    epsilon * (@imbalances[node].abs() + epsilon * @traffic[node] + F64.smallest_normal())
+  })
+
+  Error.of(hidden, system.estimate(hidden)).value
+}

@@ -1,0 +1,10 @@
+test "a small term survives beside a large one" {
+  expect Wide(1.0).plus(Wide(1e-25)).minus(Wide(1.0)) == Wide(1e-25)
+}
+
+test "it agrees with exact integers that are too long for a float" (a: i32, b: i32, c: i32) {
+  exact = i128(a) * 1_000_003 * i128(b) + i128(c)
+  wide = Wide(F64(a)).times(1_000_003.0).times(F64(b)).plus(Wide(F64(c)))
+  high = Wide(F64(Int(exact >> 40))).times(F64(1 << 40))
+  expect wide.minus(high) == Wide(F64(Int(exact - ((exact >> 40) << 40))))
+}
