@@ -5,13 +5,15 @@
 pub data Edge { from: Int, to: Int, conductance: F64 }
 
 // Input that has no meaning. Each case holds a node's number, or an edge's position in its list.
-pub type Invalid = no_such_node(Int) | bad_conductance(Int)
+pub type Invalid = no_such_node(Int) | bad_conductance(Int) | not_finite(Int) | conflict(Int)
 
 Invalid is Shown {
   fn text(self) -> Text {
     match self {
       :no_such_node(node) => "the network has no node {node}"
       :bad_conductance(edge) => "the conductance of edge {edge} is negative or isn't finite"
+      :not_finite(node) => "the value or flow that's given for node {node} isn't finite"
+      :conflict(node) => "node {node} is given two different values or labels"
     }
   }
 }
@@ -40,6 +42,10 @@ pub fn Network.new(node_count: Size, take edges: List<Edge>) -> Network fails In
 }
 
 pub fn Network.node_count(self) -> Size { @incident.size }
+
+internal fn Network.check_node(self, node: Int) fails Invalid {
+  if not (0 <= node < @node_count()) { fail :no_such_node(node) }
+}
 
 // The positions of the edges that can carry flow to or from a node.
 internal fn Network.edges_at(self, node: Int) -> [Size] { @incident[node] }

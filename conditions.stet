@@ -1,0 +1,78 @@
+// The values that are fixed and the flows that are injected, and whether they leave a network with
+// an answer.
+
+import math
+import ./network { Invalid, Network }
+
+// Each list has an item for each node.
+pub type Conditions { pub readonly fixed: List<F64?>, pub readonly injected: List<List<F64>> }
+
+pub fn Conditions.new(network: Network, fixed: [(Int, F64)], injected: [(Int, F64)]) -> Conditions
+    fails Invalid {
+  Conditions { fixed: values_by_node(network, fixed), injected: flows_by_node(network, injected) }
+}
+
+fn values_by_node(network: Network, fixed: [(Int, F64)]) -> List<F64?> fails Invalid {
+  var values = List<F64?>.filled(network.node_count(), none)
+  for (node, value) in fixed {
+    network.check_node(node)
+    if not value.is_finite() { fail :not_finite(node) }
+    if values[node] is some(earlier) and earlier != value { fail :conflict(node) }
+    values[node] = value
+  }
+
+  values
+}
+
+fn flows_by_node(network: Network, injected: [(Int, F64)]) -> List<List<F64>> fails Invalid {
+  var flows = List.filled(network.node_count(), List<F64>())
+  for (node, flow) in injected {
+    network.check_node(node)
+    if not flow.is_finite() { fail :not_finite(node) }
+    flows[node].push(flow)
+  }
+
+  flows
+}
+
+// A connected piece of a network, with its nodes in order and the net flow that's injected into it.
+pub data Piece { nodes: List<Int>, net_injection: F64 }
+
+// The pieces that have no steady state, since flow is injected and no fixed node can absorb it.
+// They're in the order of their lowest nodes.
+pub data Unbalanced { pieces: List<Piece> }
+
+Unbalanced is Shown {
+  fn text(self) -> Text {
+    @pieces
+      .map(
+        piece => "nodes {piece.nodes} have no fixed value, and a net injection of {piece.net_injection}"
+      )
+      .join("; ")
+  }
+}
+
+// Returns the lowest node of each piece that has no fixed value. Such a piece's values could all be
+// shifted alike, so one of them has to be chosen.
+pub fn Conditions.nodes_to_ground(self, network: Network) -> List<Int> fails Unbalanced {
+  var grounded = List<Int>(), refused = List<Piece>()
+  for nodes in network.pieces(List.filled(network.node_count(), false)) {
+    if nodes.any(node => @fixed[node] is not none) { continue }
+    flows = nodes.flat_map(node => @injected[node])
+    if is_balanced(flows) {
+      grounded.push(nodes[0])
+    } else {
+      refused.push(Piece { nodes: nodes.sorted(), net_injection: math.exact_sum(flows) })
+    }
+  }
+
+  if not refused.is_empty() { fail Unbalanced { pieces: refused } }
+  grounded
+}
+
+// Whether flows add up to 0, apart from the rounding that a caller's own sum of them could have.
+// To ask for more would refuse 0.1, 0.2 and -0.3.
+fn is_balanced(flows: [F64]) -> Bool {
+  rounding = math.sum_of(flows, flow => flow.abs() * F64.epsilon())
+  math.exact_sum(flows).abs() <= rounding * F64(flows.count(flow => flow != 0.0))
+}

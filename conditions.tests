@@ -1,0 +1,52 @@
+import ./network { Edge }
+
+// Its pieces are 0-4-2, 1-5 and 3.
+fn three_pieces() -> Network {
+  Network(6, [(0, 4), (4, 2), (5, 1)].map(((from, to)) => Edge { from, to, conductance: 1.0 }))
+}
+
+fn grounded(fixed: [(Int, F64)], injected: [(Int, F64)]) -> List<Int> {
+  network = three_pieces()
+  Conditions(network, fixed, injected).nodes_to_ground(network)
+}
+
+test "a piece with no fixed value is grounded at its lowest node" {
+  expect grounded([(5, 1.0)], [(1, 7.0), (4, 2.0), (2, -2.0)]) == [0, 3]
+}
+
+test "every unbalanced piece is refused, with exactly its nodes" {
+  pieces = [
+    Piece { nodes: [0, 2, 4], net_injection: 2.0 },
+    Piece { nodes: [3], net_injection: -2.0 },
+  ]
+  expect grounded([], [(4, 2.0), (3, -2.0)]) fails Unbalanced { pieces }
+  expect "{Unbalanced { pieces: pieces[..1] }}"
+    == "nodes [0, 2, 4] have no fixed value, and a net injection of 2"
+}
+
+test "rounding isn't an imbalance" {
+  expect is_balanced([]) and is_balanced([0.1, 0.2, -0.3])
+  expect is_balanced(List.filled(10_000, 1e-4) + [-1.0])
+  expect is_balanced([1e308, 1e308, -1e308, -1e308])
+}
+
+test "a small imbalance is still one, at any scale" {
+  expect not is_balanced([5e-324]) and not is_balanced([1e308, 1e308])
+  expect not is_balanced([1e13, -1e13, 1.0])
+  expect not is_balanced(List.filled(10_000, 0.0) + [1.0, -1.0 + 1e-14])
+}
+
+test "a node may be fixed twice only to one value" {
+  expect grounded([(0, 1.0), (0, 1.0)], []) == [1, 3]
+  expect grounded([(0, 1.0), (0, 2.0)], []) fails Invalid.conflict(0)
+}
+
+test "an unknown node or a number that isn't finite is refused" {
+  node = each(-1, 6)
+  expect grounded([(node, 1.0)], []) fails Invalid.no_such_node(node)
+  expect grounded([], [(node, 1.0)]) fails Invalid.no_such_node(node)
+
+  bad = each(F64.nan(), -F64.infinity())
+  expect grounded([(2, bad)], []) fails Invalid.not_finite(2)
+  expect grounded([], [(2, bad)]) fails Invalid.not_finite(2)
+}
