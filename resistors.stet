@@ -1,9 +1,107 @@
-// Treats a network's edges as conductors.
+// Treats a network's edges as conductors, to find the value at each node and the flow along each
+// edge.
+//
+//     network = Network(3, [Edge { from: 0, to: 1, conductance: 1.0 }, Edge { from: 1, to: 2, conductance: 0.5 }])
+//     solution = resistors.solve(network, fixed: [(0, 9.0), (2, 0.0)]).or_fail()
 
 pub module
 
+import ./audit
+import ./conditions
 import ./network
+import ./outcome
+import ./solver/region
+import ./solver/wide { Wide }
 
 pub type Network = network.Network
 pub type Edge = network.Edge
 pub type Invalid = network.Invalid
+pub type Piece = conditions.Piece
+pub type Unbalanced = conditions.Unbalanced
+pub type Outcome<T: Owned> = outcome.Outcome<T>
+pub type Unconverged = outcome.Unconverged
+pub type Options = region.Options
+pub type Tolerance = region.Tolerance
+
+type Conditions = conditions.Conditions
+
+pub data Solution {
+  // One for each node.
+  values: List<F64>,
+  // One for each edge, which is positive if it goes from the edge's `from` to its `to`.
+  flows: List<F64>,
+  // No node that isn't fixed gains or loses more flow than this, even in an unconverged solution.
+  residual: F64,
+  // The flow that passes through the nodes that aren't fixed, to judge the residual by.
+  throughput: F64,
+  // The lowest node of each piece that had no fixed value. It was given the value 0.
+  grounded: List<Int>,
+  // This is 0 if simplifying the series and parallel links was enough.
+  iterations: Size,
+}
+
+// `fixed` and `injected` pair a node with its value, or with a flow into it from outside.
+pub fn solve(
+  network: Network,
+  fixed: [(Int, F64)] = [],
+  injected: [(Int, F64)] = [],
+  options: Options = Options {},
+) -> Outcome<Solution> fails Invalid | Unbalanced {
+  given = Conditions(network, fixed, injected)
+  grounded = given.nodes_to_ground(network)
+  settled = settle(network, given, grounded, options)
+
+  values = List.filled_by(
+    network.node_count(),
+    node => given.fixed[node] else settled.values[node].rounded,
+  )
+  flows = network.edges.map(edge => flow_along(edge, settled.values))
+  residual = audit.residual(network, given, flows)
+  throughput = audit.throughput(network, given, flows)
+
+  is_converged = settled.is_converged
+    and throughput.is_finite()
+    and residual <= options.tolerance * throughput
+    and values.all(value => value.is_finite())
+    and flows.all(flow => flow.is_finite())
+  solution = Solution {
+    values,
+    flows,
+    residual,
+    throughput,
+    grounded,
+    iterations: settled.iterations,
+  }
+
+  Outcome.of(solution, is_converged)
+}
+
+// Settles every region, and returns the values of all the network's nodes.
+fn settle(
+  network: Network,
+  given: Conditions,
+  grounded: [Int],
+  options: Options,
+) -> region.Settled {
+  var is_held = given.fixed.map(value => value is not none)
+  for node in grounded { is_held[node] = true }
+
+  var values = given.fixed.map(value => Wide(value else 0.0))
+  var iterations: Size = 0, is_converged = true
+  for part in take region.regions_of(network, is_held) {
+    var free = part
+    held = free.border.map(node => values[node].rounded)
+    injected = free.nodes.map(node => Wide.sum(given.injected[node]))
+    settled = free.settle(held, injected, options)
+    for at, node in free.nodes { values[node] = settled.values[at] }
+    iterations += settled.iterations
+    is_converged = is_converged and settled.is_converged
+  }
+
+  region.Settled { values, iterations, is_converged }
+}
+
+fn flow_along(edge: Edge, values: [Wide]) -> F64 {
+  if not edge.conducts() { return 0.0 }
+  values[edge.from].minus(values[edge.to]).times(edge.conductance).rounded
+}

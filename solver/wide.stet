@@ -8,6 +8,12 @@ pub type Wide { pub readonly rounded: F64, rest: F64 }
 
 pub fn Wide.new(number: F64) -> Wide { Wide { rounded: number, rest: 0.0 } }
 
+pub fn Wide.sum(numbers: [F64]) -> Wide {
+  var total = Wide(0.0)
+  for number in numbers { total = total.plus(Wide(number)) }
+  total
+}
+
 // Knuth's two-sum, which is exact.
 fn sum_of(a: F64, b: F64) -> Wide {
   rounded = a + b

@@ -1,0 +1,25 @@
+// Networks that several tests use.
+
+import resistors { Edge, Network }
+
+pub fn network_of(node_count: Size, edges: [(Int, Int, F64)]) -> Network {
+  Network(node_count, edges.map(((from, to, conductance)) => Edge { from, to, conductance }))
+}
+
+// A square grid, numbered row by row. `conductance` is given an edge's two ends.
+pub fn grid(side: Size, conductance: fn(Int, Int) -> F64) -> Network {
+  var edges = List<(Int, Int, F64)>()
+  for node in 0..side * side {
+    if node % side < side - 1 { edges.push((node, node + 1, conductance(node, node + 1))) }
+    if node / side < side - 1 {
+      edges.push((node, node + side, conductance(node, node + side)))
+    }
+  }
+
+  network_of(side * side, edges)
+}
+
+pub fn are_near(found: [F64], expected: [F64], tolerance: F64 = 1e-9) -> Bool {
+  found.size == expected.size
+    and every at, number in found { number.is_near(expected[at], tolerance) }
+}
