@@ -1,5 +1,6 @@
 // Networks that several tests use.
 
+import random
 import resistors { Edge, Network }
 
 pub fn network_of(node_count: Size, edges: [(Int, Int, F64)]) -> Network {
@@ -22,4 +23,15 @@ pub fn grid(side: Size, conductance: fn(Int, Int) -> F64) -> Network {
 pub fn are_near(found: [F64], expected: [F64], tolerance: F64 = 1e-9) -> Bool {
   found.size == expected.size
     and every at, number in found { number.is_near(expected[at], tolerance) }
+}
+
+// Edges between random nodes, whose conductances range over this many powers of ten.
+pub fn random_edges(edit rng: random.Rng, node_count: Size, decades: F64) -> List<(Int, Int, F64)> {
+  var edges = List<(Int, Int, F64)>()
+  for _ in 0..rng.below(4 * node_count) {
+    conductance = if rng.chance(0.05) { 0.0 } else { 10.0.pow(decades * (rng.float() - 0.5)) }
+    edges.push((rng.below(node_count), rng.below(node_count), conductance))
+  }
+
+  edges
 }

@@ -1,0 +1,140 @@
+import math
+import random
+import resistors { Network, Options, Piece, Solution, Unbalanced, solve }
+import ./model { Model }
+import ./shapes { are_near, network_of, random_edges }
+
+// Rules 1 and 2, which hold whether or not a solution converged.
+fn expect_honest(
+  network: Network,
+  fixed: [(Int, F64)],
+  injected: [(Int, F64)],
+  solution: Solution,
+) {
+  for (node, value) in fixed { expect solution.values[node] == value }
+  if solution.residual == F64.infinity() { return }
+
+  for node in 0..network.node_count() {
+    if fixed.any(pair => pair.0 == node) { continue }
+    var terms = injected.filter(pair => pair.0 == node).map(pair => pair.1)
+    for at, edge in network.edges {
+      if edge.to == node { terms.push(solution.flows[at]) }
+      if edge.from == node { terms.push(-solution.flows[at]) }
+    }
+
+    expect math.exact_sum(terms + [solution.residual]) >= 0.0
+    expect math.exact_sum(terms + [-solution.residual]) <= 0.0
+  }
+}
+
+// Rule 5, to within the rounding of the values and the flow.
+fn expect_ohms_law(network: Network, solution: Solution) {
+  for at, edge in network.edges {
+    (from, to) = (solution.values[edge.from], solution.values[edge.to])
+    rounding = 4.0 * F64.epsilon() * max(from.abs(), to.abs()) * edge.conductance
+    expect solution.flows[at].is_near(
+      edge.conductance * (from - to),
+      rounding + F64.smallest_normal(),
+    )
+  }
+}
+
+fn expect_values(found: [F64], expected: [F64]) {
+  largest = expected.map(value => value.abs()).max() else 0.0
+  expect are_near(found, expected, 1e-9 * largest)
+}
+
+type Node = Int where 0 <= it < 7
+type Small = Int where -2 <= it <= 2
+
+test "a small network is solved or refused as the model says" (
+  links: List<(Node, Node, Small)>,
+  held: List<Node>,
+  sources: List<(Node, Small)>,
+) {
+  edges = links.map(((from, to, size)) => (Int(from), Int(to), F64(size.abs())))
+  fixed = held.map(node => (Int(node), F64(node % 3) - 0.7))
+  injected = sources.map(((node, flow)) => (Int(node), F64(flow)))
+  (network, model) = (network_of(7, edges), Model(7, edges))
+
+  var pieces = List<Piece>(), grounded = List<Int>()
+  for node in 0..7 {
+    nodes = model.piece_of(node)
+    if nodes[0] != node or fixed.any(pair => nodes.has(pair.0)) { continue }
+    net_injection = injected.filter(pair => nodes.has(pair.0)).map(pair => pair.1).sum()
+    if net_injection == 0.0 {
+      grounded.push(node)
+    } else {
+      pieces.push(Piece { nodes, net_injection })
+    }
+  }
+
+  if not pieces.is_empty() {
+    expect solve(network, fixed, injected) fails Unbalanced { pieces }
+    return
+  }
+
+  solution = solve(network, fixed, injected).or_fail()
+  expect solution.grounded == grounded
+  expect_honest(network, fixed, injected, solution)
+  expect_ohms_law(network, solution)
+  expect are_near(
+    solution.values,
+    model.values(Map.of_pairs(fixed + grounded.map(node => (node, 0.0))), injected),
+  )
+}
+
+// Checks a random network, and returns whether it converged.
+fn try_random(seed: Int, decades: F64, options: Options = Options {}) -> Bool {
+  var rng = random.new(seed)
+  size = 2 + rng.below(30)
+  edges = random_edges(edit rng, size, decades)
+  (network, model) = (network_of(size, edges), Model(size, edges))
+
+  var fixed = List<(Int, F64)>(), injected = List<(Int, F64)>()
+  for node in 0..size {
+    if model.piece_of(node)[0] == node or rng.chance(0.1) { fixed.push((node, rng.float())) }
+    if seed % 2 == 0 and rng.chance(0.1) { injected.push((node, rng.float())) }
+  }
+
+  outcome = solve(network, fixed, injected, options)
+  expect_honest(network, fixed, injected, outcome.best_effort())
+  :converged(solution) = outcome else return false
+  expect_ohms_law(network, solution)
+  expect_values(solution.values, model.values(Map.of_pairs(fixed), injected))
+  true
+}
+
+test "conductances that range over 18 powers of ten converge to the model's values" {
+  expect try_random(each(0..100), each(1.0, 9.0, 18.0))
+}
+
+test "with wilder conductances, whatever is called converged is right" {
+  _ = try_random(each(0..100), each(40.0, 100.0, 300.0))
+}
+
+test "with few iterations, whatever is called converged is right" {
+  _ = try_random(each(0..100), 3.0, Options { max_iterations: each(0, 2, 12) })
+}
+
+test "any floats at all get a refusal or an honest answer" (
+  links: List<(Node, Node, F64)>,
+  held: List<(Node, F64)>,
+  sources: List<(Node, F64)>,
+) {
+  network = network_of(
+    7,
+    links
+      .filter(link => link.2.is_finite())
+      .map(((from, to, size)) => (Int(from), Int(to), size.abs())),
+  )
+  fixed = held.map(((node, value)) => (Int(node), value))
+  injected = sources.map(((node, flow)) => (Int(node), flow))
+  outcome = solve(network, fixed, injected) catch _ { return }
+  expect_honest(network, fixed, injected, outcome.best_effort())
+  if outcome is :converged(solution) {
+    expect (solution.values + solution.flows + [solution.residual]).all(
+      number => number.is_finite()
+    )
+  }
+}
