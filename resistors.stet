@@ -76,6 +76,24 @@ pub fn solve(
   Outcome.of(solution, is_converged)
 }
 
+// The effective resistance between two nodes, which is the drop in value that one unit of flow from
+// one to the other causes. It's infinite if no route joins them.
+pub fn resistance(
+  network: Network,
+  from: Int,
+  to: Int,
+  options: Options = Options {},
+) -> Outcome<F64> fails Invalid {
+  solved = solve(network, [(to, 0.0)], [(from, 1.0)], options) catch Unbalanced(_) {
+    return :converged(F64.infinity())
+  }
+
+  match solved {
+    :converged(solution) => :converged(solution.values[from])
+    :unconverged(solution) => :unconverged(solution.values[from])
+  }
+}
+
 // Settles every region, and returns the values of all the network's nodes.
 fn settle(
   network: Network,

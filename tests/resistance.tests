@@ -1,0 +1,55 @@
+import random
+import resistors { Edge, Invalid, Network, Options, resistance }
+import ./shapes { grid, network_of, random_edges }
+
+fn ohms(network: Network, from: Int, to: Int) -> F64 { resistance(network, from, to).or_fail() }
+
+test "resistances add in series, and conductances in parallel" {
+  expect ohms(network_of(3, [(0, 1, 0.5), (1, 2, 0.25)]), 0, 2) == 6.0
+  expect ohms(network_of(2, [(0, 1, 1.0), (0, 1, 3.0)]), 0, 1) == 0.25
+}
+
+test "a cube of one-ohm edges has its known resistances, in any unit" {
+  unit = each(1.0, 1e-250, 1e250)
+  var edges = List<(Int, Int, F64)>()
+  for node in 0..8 {
+    for bit in [1, 2, 4] {
+      if node & bit == 0 { edges.push((node, node | bit, unit)) }
+    }
+  }
+
+  (corner, expected) = each((1, 7.0 / 12.0), (3, 3.0 / 4.0), (7, 5.0 / 6.0))
+  expect (ohms(network_of(8, edges), 0, corner) * unit).is_near(expected, 1e-10)
+}
+
+test "a node is 0 from itself, and infinitely far from another piece" {
+  network = network_of(4, [(0, 1, 1.0), (1, 2, 0.0), (2, 3, 1.0)])
+  expect ohms(network, 1, 1) == 0.0 and ohms(network, 1, 2) == F64.infinity()
+}
+
+test "an unknown node is refused" {
+  expect resistance(network_of(2, []), 0, 2) fails Invalid.no_such_node(2)
+  expect resistance(network_of(2, []), -1, 0) fails Invalid.no_such_node(-1)
+}
+
+test "too few iterations are marked unconverged" {
+  expect resistance(grid(10, (_, _) => 1.0), 0, 99, Options { max_iterations: 2 })
+    is :unconverged(_)
+}
+
+test "it's symmetric, and another route never raises it" {
+  var rng = random.new(each(0..40))
+  network = network_of(12, random_edges(edit rng, 12, 4.0))
+  extra = Edge { from: rng.below(12), to: rng.below(12), conductance: 1.0 }
+  before = ohms(network, 0, 1)
+  expect ohms(network, 1, 0) <= before * (1.0 + 1e-9)
+    and before <= ohms(network, 1, 0) * (1.0 + 1e-9)
+  expect ohms(Network(12, network.edges + [extra]), 0, 1) <= before * (1.0 + 1e-9)
+}
+
+// Foster's theorem
+test "each edge's conductance times its resistance adds up to one less than the nodes" {
+  network = grid(6, (from, to) => F64(1 + from * to % 7))
+  shares = network.edges.map(edge => edge.conductance * ohms(network, edge.from, edge.to))
+  expect shares.sum().is_near(35.0, 1e-8)
+}
