@@ -6,6 +6,8 @@
 
 pub module
 
+part labels
+
 import ./audit
 import ./conditions
 import ./network

@@ -1,0 +1,65 @@
+import random
+import resistors { Guess, Invalid, Network, Options, fill_labels }
+import ./model { Model }
+import ./shapes { grid, network_of, random_edges }
+
+type Color = red | green | blue
+
+fn colors(network: Network, known: [(Int, Color)]) -> List<Color?> {
+  fill_labels(network, known).or_fail().map(guess => guess?.label)
+}
+
+test "a path takes the nearer label, and an exact tie the one that's listed first" {
+  network = network_of(5, [(0, 1, 1.0), (1, 2, 1.0), (2, 3, 1.0), (3, 4, 1.0)])
+  guesses = fill_labels<Text>(network, [(4, "dog"), (0, "cat")]).or_fail()
+  expect guesses.filter_map(guess => guess?.label) == ["cat", "cat", "dog", "dog", "dog"]
+  expect guesses.filter_map(guess => guess?.confidence) == [1.0, 0.75, 0.5, 0.75, 1.0]
+}
+
+test "several long routes outweigh one short one" {
+  routes = [2, 3, 4].flat_map(middle => [(0, middle, 1.0), (middle, 5, 1.0)])
+  expect colors(network_of(6, routes + [(0, 1, 1.0)]), [(1, :red), (5, :blue)])[0] == :blue
+}
+
+test "a node with no route to a known one has no label" {
+  network = network_of(4, [(0, 1, 1e-300), (1, 2, 0.0), (2, 3, 1.0)])
+  expect colors(network, [(0, :red)]) == [:red, :red, none, none]
+  expect colors(network, []) == [none, none, none, none]
+}
+
+test "a node may be given only one label, and has to exist" {
+  network = network_of(1, [])
+  expect colors(network, [(0, :red), (0, :red)]) == [:red]
+  expect colors(network, [(0, :red), (0, :blue)]) fails Invalid.conflict(0)
+  expect colors(network, [(1, :red)]) fails Invalid.no_such_node(1)
+}
+
+test "too few iterations are marked unconverged" {
+  outcome = fill_labels(grid(10, (_, _) => 1.0), [(0, 1), (99, 2)], Options { max_iterations: 1 })
+  expect outcome is :unconverged(_)
+}
+
+test "each node gets the label that the model scores highest" {
+  var rng = random.new(each(0..60))
+  edges = random_edges(edit rng, 20, each(1.0, 16.0))
+  known = List.filled_by(5, node => (node, Color.all[rng.below(3)]))
+  guesses = fill_labels(network_of(20, edges), known).or_fail()
+
+  model = Model(20, edges)
+  is_reached = List.filled_by(20, node => model.piece_of(node)[0] < known.size)
+  scores = Color.all.map(color => {
+    var fixed = Map.of(known, ((node, label)) => (node, if label == color { 1.0 } else { 0.0 }))
+    for node in 0..20 {
+      if not is_reached[node] { fixed[node] = 0.0 }
+    }
+
+    model.values(fixed, [])
+  })
+
+  for node, found in guesses {
+    expect (found is not none) == is_reached[node]
+    guess = found else continue
+    expect guess.confidence.is_near(scores[Int(guess.label)][node], 1e-9)
+    expect scores.all(score => score[node] <= guess.confidence + 1e-9)
+  }
+}
