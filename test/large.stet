@@ -1,0 +1,64 @@
+// Solves large networks of several shapes, prints how long each took, and fails if one doesn't
+// converge or takes too many iterations. An argument sets the number of nodes.
+
+import random
+import resistors { Edge, Network }
+
+// A rocky plate's conductances range over 12 powers of ten. A tangle is linked at random, and hubs
+// are what you get when new nodes link to popular ones.
+type Shape = chain | star | plate | rocky_plate | block | tangle | hubs | complete
+
+data TooManyIterations { shape: Shape, iterations: Int }
+
+const max_iterations = 150
+
+fn edges_of(shape: Shape, size: Int) -> List<Edge> {
+  var rng = random.new(1), ends = List<(Int, Int)>()
+  side = size.isqrt()
+  depth = F64(size).cbrt().round().to_int() else panic("a size's cube root is an Int")
+  for node in 1..size {
+    earlier: List<Int> = match shape {
+      :chain => [node - 1]
+      :star => [0]
+      :plate | :rocky_plate => grid_neighbors(node, [1, side], side)
+      :block => grid_neighbors(node, [1, depth, depth * depth], depth)
+      :tangle => [node - 1, rng.below(size), rng.below(size)]
+      :hubs => List.filled_by(3, _ => rng.choice(ends)?.1 else 0) + [rng.below(node)]
+      :complete => if node < 2 * side { List.filled_by(node, other => other) } else { [0] }
+    }
+
+    for other in earlier { ends.push((node, other)) }
+  }
+
+  decades = if shape is :rocky_plate { 12.0 } else { 0.0 }
+  ends.map(((from, to)) => Edge { from, to, conductance: 10.0.pow(decades * rng.float()) })
+}
+
+// The neighbors that come before a node in a grid. Its last dimension has room for any node.
+fn grid_neighbors(node: Int, strides: [Int], side: Int) -> List<Int> {
+  strides
+    .filter(stride => node / stride % side > 0 or (stride == strides.last() and node >= stride))
+    .map(stride => node - stride)
+}
+
+fn main() {
+  size = if Env.args() is [count] {
+    count.to_int() else panic("give a number of nodes")
+  } else {
+    250_000
+  }
+
+  for shape in Shape.all {
+    edges = edges_of(shape, size)
+    edge_count = edges.size
+    injected = List.filled_by(size, node => (node, if node == 0 { F64(1 - size) } else { 1.0 }))
+
+    start = Clock.monotonic()
+    solution = resistors.solve(Network(size, edges), injected: injected).or_fail()
+    seconds = (Clock.monotonic() - start).float_seconds().to_fixed(2)
+    Console.print("{shape}: {edge_count} edges, {solution.iterations} iterations, {seconds} s")
+    if solution.iterations > max_iterations {
+      fail TooManyIterations { shape, iterations: solution.iterations }
+    }
+  }
+}
