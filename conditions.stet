@@ -13,8 +13,14 @@ pub fn Conditions.new(network: Network, fixed: [(Int, F64)], injected: [(Int, F6
 }
 
 fn values_by_node(network: Network, fixed: [(Int, F64)]) -> List<F64?> fails Invalid {
+  claim if succeeds {
+    result.size == network.node_count() and holds_exactly(result, fixed)
+  }
+
   var values = List<F64?>.filled(network.node_count(), none)
-  for (node, value) in fixed {
+  for at, (node, value) in fixed {
+    invariant values.size == network.node_count() and holds_exactly(values, fixed[..at])
+
     network.check_node(node)
     if not value.is_finite() { fail :not_finite(node) }
     if values[node] is some(earlier) and earlier != value { fail :conflict(node) }
@@ -22,6 +28,17 @@ fn values_by_node(network: Network, fixed: [(Int, F64)]) -> List<F64?> fails Inv
   }
 
   values
+}
+
+pub spec fn is_fixed(fixed: [(Int, F64)], node: Int) -> Bool {
+  any pair in fixed { pair.0 == node }
+}
+
+// The nodes that are fixed have their values, and no others have any.
+spec fn holds_exactly(values: [F64?], fixed: [(Int, F64)]) -> Bool {
+  (every (node, value) in fixed {
+    0 <= node < values.size and values[node] is some(held) and held == value
+  }) and every node, value in values { value is none or is_fixed(fixed, node) }
 }
 
 fn flows_by_node(network: Network, injected: [(Int, F64)]) -> List<List<F64>> fails Invalid {

@@ -49,6 +49,19 @@ pub fn solve(
   injected: [(Int, F64)] = [],
   options: Options = Options {},
 ) -> Outcome<Solution> fails Invalid | Unbalanced {
+  claim if succeeds and result is :converged(found) | :unconverged(found) {
+    found.values.size == network.node_count()
+      and found.flows.size == network.edges.size
+      and every (node, value) in fixed { found.values[node] == value }
+  }
+
+  claim if succeeds and result is :converged(found) {
+    found.throughput.is_finite()
+      and found.residual <= options.tolerance * found.throughput
+      and (every value in found.values { value.is_finite() })
+      and (every flow in found.flows { flow.is_finite() })
+  }
+
   given = Conditions(network, fixed, injected)
   grounded = given.nodes_to_ground(network)
   settled = settle(network, given, grounded, options)
