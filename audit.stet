@@ -3,16 +3,48 @@
 
 import math
 import ./conditions { Conditions }
-import ./network { Network }
+import ./network { Network, touching }
+
+// The flow into a node along each edge that can carry any.
+pub spec fn inflows(network: Network, flows: [F64], node: Int) -> [F64] {
+  touching(network.edges, network.edges.size, node).map(at => inflow(network, flows, node, at))
+}
+
+spec fn inflow(network: Network, flows: [F64], node: Int, at: Int) -> F64 {
+  if not (0 <= at < min(flows.size, network.edges.size)) { return F64.nan() }
+  if network.edges[at].to == node { flows[at] } else { -flows[at] }
+}
+
+// An infinite bound promises nothing.
+pub spec fn cancel_within(terms: [F64], bound: F64) -> Bool {
+  bound == F64.infinity() or (terms.size <= 1 << 48 and math.exact_sum(terms).abs() <= bound)
+}
 
 // Returns a bound on the net flow into or out of any node that isn't fixed.
 pub fn residual(network: Network, conditions: Conditions, flows: [F64]) -> F64 {
+  require flows.size == network.edges.size
+  require conditions.fixed.size == network.node_count(),
+    conditions.injected.size == network.node_count()
+
+  claim every node, value in conditions.fixed {
+    value is not none
+      or cancel_within(conditions.injected[node] + inflows(network, flows, node), result)
+  }
+
   var largest = 0.0, terms = List<F64>()
   for node in 0..network.node_count() {
+    invariant largest >= 0.0
+    invariant every done in 0..node {
+      conditions.fixed[done] is not none
+        or cancel_within(conditions.injected[done] + inflows(network, flows, done), largest)
+    }
+
     if conditions.fixed[node] is not none { continue }
     terms.clear()
     terms.extend(conditions.injected[node])
-    for at in network.edges_at(node) {
+    for count, at in network.edges_at(node) {
+      invariant identical(terms, conditions.injected[node] + inflows(network, flows, node)[..count])
+
       terms.push(if network.edges[at].to == node { flows[at] } else { -flows[at] })
     }
 

@@ -41,9 +41,21 @@ spec fn holds_exactly(values: [F64?], fixed: [(Int, F64)]) -> Bool {
   }) and every node, value in values { value is none or is_fixed(fixed, node) }
 }
 
+pub spec fn injected_at(injected: [(Int, F64)], node: Int) -> [F64] {
+  injected.filter(pair => pair.0 == node).map(pair => pair.1)
+}
+
 fn flows_by_node(network: Network, injected: [(Int, F64)]) -> List<List<F64>> fails Invalid {
+  claim if succeeds {
+    result.size == network.node_count()
+      and every node, flows in result { identical(flows, injected_at(injected, node)) }
+  }
+
   var flows = List.filled(network.node_count(), List<F64>())
-  for (node, flow) in injected {
+  for at, (node, flow) in injected {
+    invariant flows.size == network.node_count()
+    invariant every other, so_far in flows { identical(so_far, injected_at(injected[..at], other)) }
+
     network.check_node(node)
     if not flow.is_finite() { fail :not_finite(node) }
     flows[node].push(flow)

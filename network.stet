@@ -24,11 +24,47 @@ pub type Network {
   // For each node, the positions of the edges that can carry flow to or from it.
   incident: List<List<Size>>,
 }
+  claim every edge in @edges {
+    0 <= edge.from < @incident.size and 0 <= edge.to < @incident.size
+  }
+  claim every node, positions in @incident { positions == touching(@edges, @edges.size, node) }
+
+// Of the first `count` edges, the positions of those that can carry flow to or from a node.
+pub spec fn touching(edges: [Edge], count: Int, node: Int) -> [Int] {
+  claim every at in result {
+    0 <= at < min(count, edges.size) and touches(edges[at], node)
+  }
+
+  claim if count <= edges.size {
+    every at in 0..count {
+      if touches(edges[at], node) { result.has(at) }
+    }
+  }
+
+  if not (0 < count <= edges.size) { return [] }
+  earlier = touching(edges, count - 1, node)
+  if touches(edges[count - 1], node) { earlier + [count - 1] } else { earlier }
+}
+
+pub spec fn touches(edge: Edge, node: Int) -> Bool {
+  edge.conductance > 0.0 and (edge.from == node) != (edge.to == node)
+}
 
 // Edges may repeat, join a node to itself, or have a conductance of 0.
 pub fn Network.new(node_count: Size, take edges: List<Edge>) -> Network fails Invalid {
+  claim if succeeds {
+    result.node_count() == node_count and identical(result.edges, old edges)
+  }
+
   var incident = List.filled(node_count, List<Size>())
   for at, edge in edges {
+    invariant incident.size == node_count
+    invariant every earlier in edges[..at] {
+      0 <= earlier.from < node_count and 0 <= earlier.to < node_count
+    }
+
+    invariant every node, positions in incident { positions == touching(edges, at, node) }
+
     if not (0 <= edge.from < node_count) { fail :no_such_node(edge.from) }
     if not (0 <= edge.to < node_count) { fail :no_such_node(edge.to) }
     if not (edge.conductance >= 0.0 and edge.conductance.is_finite()) { fail :bad_conductance(at) }

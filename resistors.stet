@@ -55,6 +55,22 @@ pub fn solve(
       and every (node, value) in fixed { found.values[node] == value }
   }
 
+  claim if succeeds and result is :converged(found) | :unconverged(found) {
+    every node in 0..network.node_count() {
+      conditions.is_fixed(fixed, node)
+        or audit.cancel_within(
+          conditions.injected_at(injected, node) + audit.inflows(network, found.flows, node),
+          found.residual,
+        )
+    }
+  }
+
+  claim if succeeds and result is :converged(found) | :unconverged(found) {
+    every at, edge in network.edges {
+      if edge.conductance == 0.0 or edge.from == edge.to { found.flows[at] == 0.0 }
+    }
+  }
+
   claim if succeeds and result is :converged(found) {
     found.throughput.is_finite()
       and found.residual <= options.tolerance * found.throughput
