@@ -97,8 +97,34 @@ internal fn Edge.other_end(self, node: Int) -> Int {
 internal fn Network.pieces(self, is_left_out: [Bool]) -> List<List<Int>> {
   require is_left_out.size == @node_count()
 
+  spec is_whole = every flag in is_left_out { not flag }
+  claim if is_whole {
+    every piece in result { @is_piece(piece) }
+  }
+
+  claim every node, flag in is_left_out {
+    flag or any piece in result { piece.has(node) }
+  }
+
   var pieces = List<List<Int>>(), is_seen = copy is_left_out
   for start in 0..@node_count() {
+    invariant is_seen.size == @node_count() and every node in 0..start { is_seen[node] }
+    invariant if is_whole {
+      every piece in pieces { @is_piece(piece) }
+    }
+
+    invariant if is_whole {
+      every edge in @edges {
+        if edge.conductance > 0.0 { is_seen[edge.from] == is_seen[edge.to] }
+      }
+    }
+
+    invariant every node, flag in is_seen {
+      if flag {
+        is_left_out[node] or any piece in pieces { piece.has(node) }
+      }
+    }
+
     if not is_seen[start] { pieces.push(@spread_from(start, edit is_seen)) }
   }
 
@@ -107,12 +133,27 @@ internal fn Network.pieces(self, is_left_out: [Bool]) -> List<List<Int>> {
 
 // Marks and returns all the nodes that can be reached without passing one that's been seen.
 fn Network.spread_from(self, start: Int, edit is_seen: [Bool]) -> List<Int> {
+  require is_seen.size == @node_count(), 0 <= start < is_seen.size, not is_seen[start]
+
+  claim @has_spread(start, result, old is_seen, is_seen)
+  claim every node in result { @has_seen_neighbors(node, is_seen) }
+
   var piece: List<Int> = [start], done = 0
   is_seen[start] = true
   while done < piece.size {
+    invariant 0 <= done <= piece.size and @has_spread(start, piece, old is_seen, is_seen)
+    invariant every earlier in 0..done { @has_seen_neighbors(piece[earlier], is_seen) }
+
     node = piece[done]
-    for at in @edges_at(node) {
+    for count, at in @edges_at(node) {
+      invariant done < piece.size
+        and piece[done] == node
+        and @has_spread(start, piece, old is_seen, is_seen)
+      invariant every earlier in 0..done { @has_seen_neighbors(piece[earlier], is_seen) }
+      invariant every passed in @incident[node][..count] { is_seen[@edges[passed].other_end(node)] }
+
       next = @edges[at].other_end(node)
+      prove @are_joined(node, next)
       if not is_seen[next] {
         is_seen[next] = true
         piece.push(next)
@@ -123,4 +164,52 @@ fn Network.spread_from(self, start: Int, edit is_seen: [Bool]) -> List<Int> {
   }
 
   piece
+}
+
+// The claims above are written in terms of these definitions.
+
+// No edge that conducts has just one of its ends among these nodes.
+pub spec fn Network.is_closed(self, nodes: [Int]) -> Bool {
+  every edge in @edges {
+    if edge.conductance > 0.0 { nodes.has(edge.from) == nodes.has(edge.to) }
+  }
+}
+
+// The two nodes can't be parted without cutting an edge that conducts, so there's a route between
+// them.
+pub spec fn Network.are_joined(self, a: Int, b: Int) -> Bool {
+  every side: List<Int> {
+    if @is_closed(side) { side.has(a) == side.has(b) }
+  }
+}
+
+// These are exactly the nodes of one connected piece, and each is listed once.
+pub spec fn Network.is_piece(self, nodes: [Int]) -> Bool {
+  nodes.size > 0
+    and @is_closed(nodes)
+    and (every node in nodes { 0 <= node < @node_count() and nodes.count_of(node) == 1 })
+    and every a in nodes {
+      every b in nodes { @are_joined(a, b) }
+    }
+}
+
+// `piece` lists, once each, the nodes that have been marked since `before`, and all are joined to
+// `start`.
+spec fn Network.has_spread(self, start: Int, piece: [Int], before: [Bool], after: [Bool]) -> Bool {
+  before.size == @node_count()
+    and after.size == before.size
+    and piece.has(start)
+    and (every node in piece {
+      0 <= node < before.size
+        and not before[node]
+        and piece.count_of(node) == 1
+        and @are_joined(start, node)
+    })
+    and every node, flag in after { flag == (before[node] or piece.has(node)) }
+}
+
+spec fn Network.has_seen_neighbors(self, node: Int, is_seen: [Bool]) -> Bool {
+  is_seen.size == @node_count() and every edge in @edges {
+    if touches(edge, node) { is_seen[edge.other_end(node)] }
+  }
 }
