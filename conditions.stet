@@ -84,14 +84,39 @@ Unbalanced is Shown {
 // Returns the lowest node of each piece that has no fixed value. Such a piece's values could all be
 // shifted alike, so one of them has to be chosen.
 pub fn Conditions.nodes_to_ground(self, network: Network) -> List<Int> fails Unbalanced {
+  require @fixed.size == network.node_count(), @injected.size == network.node_count()
+
+  claim if fails Unbalanced(refusal) {
+    refusal.pieces.size > 0 and every piece in refusal.pieces {
+      network.is_piece(piece.nodes) and @is_refused(piece.nodes)
+    }
+  }
+
+  claim every node in 0..network.node_count() {
+    @is_in_sound_piece(network, node)
+      or (fails Unbalanced(refusal) and any piece in refusal.pieces { piece.nodes.has(node) })
+  }
+
   var grounded = List<Int>(), refused = List<Piece>()
-  for nodes in network.pieces(List.filled(network.node_count(), false)) {
-    if nodes.any(node => @fixed[node] is not none) { continue }
+  pieces = network.pieces(List.filled(network.node_count(), false))
+  for at, found in pieces {
+    invariant every piece in refused { network.is_piece(piece.nodes) and @is_refused(piece.nodes) }
+    invariant every done in pieces[..at] {
+      every node in done {
+        @is_in_sound_piece(network, node) or any piece in refused { piece.nodes.has(node) }
+      }
+    }
+
+    if found.any(node => @fixed[node] is not none) { continue }
+    nodes = found.sorted()
     flows = nodes.flat_map(node => @injected[node])
+    prove network.is_piece(nodes) and every node in found { nodes.has(node) }
     if is_balanced(flows) {
+      prove not @is_refused(nodes)
+      prove every node in nodes { @is_in_sound_piece(network, node) }
       grounded.push(nodes[0])
     } else {
-      refused.push(Piece { nodes: nodes.sorted(), net_injection: math.exact_sum(flows) })
+      refused.push(Piece { nodes, net_injection: math.exact_sum(flows) })
     }
   }
 
@@ -105,3 +130,34 @@ fn is_balanced(flows: [F64]) -> Bool {
   rounding = math.sum_of(flows, flow => flow.abs() * F64.epsilon())
   math.exact_sum(flows).abs() <= rounding * F64(flows.count(flow => flow != 0.0))
 }
+
+// Every node exists, every number is finite, and no node is fixed to two values.
+pub spec fn are_valid(node_count: Int, fixed: [(Int, F64)], injected: [(Int, F64)]) -> Bool {
+  (every (node, value) in fixed { 0 <= node < node_count and value.is_finite() })
+    and (every (node, flow) in injected { 0 <= node < node_count and flow.is_finite() })
+    and every a in fixed {
+      every b in fixed { a.0 != b.0 or a.1 == b.1 }
+    }
+}
+
+// Whether a piece has no steady state: none of its nodes is fixed, and its injections don't
+// balance.
+pub spec fn is_unbalanced(nodes: [Int], fixed: [(Int, F64)], injected: [(Int, F64)]) -> Bool {
+  (every node in nodes { not is_fixed(fixed, node) })
+    and not cancel_out(nodes.flat_map(node => injected_at(injected, node)))
+}
+
+// None of these nodes is fixed, and what's injected into them doesn't balance.
+spec fn Conditions.is_refused(self, nodes: [Int]) -> Bool {
+  (every node in nodes {
+    0 <= node < min(@fixed.size, @injected.size) and @fixed[node] is none
+  }) and not cancel_out(nodes.flat_map(node => @injected[node]))
+}
+
+spec fn Conditions.is_in_sound_piece(self, network: Network, node: Int) -> Bool {
+  any nodes: List<Int> {
+    nodes.has(node) and network.is_piece(nodes) and not @is_refused(nodes)
+  }
+}
+
+spec fn cancel_out(flows: [F64]) -> Bool { flows.size <= 1 << 48 and is_balanced(flows) }

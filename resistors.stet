@@ -78,6 +78,25 @@ pub fn solve(
       and (every flow in found.flows { flow.is_finite() })
   }
 
+  claim (fails Invalid(_)) == not conditions.are_valid(network.node_count(), fixed, injected)
+
+  // Each piece that's listed is a whole one, and deserves to be refused.
+  claim if fails Unbalanced(refusal) {
+    refusal.pieces.size > 0 and every piece in refusal.pieces {
+      network.is_piece(piece.nodes) and conditions.is_unbalanced(piece.nodes, fixed, injected)
+    }
+  }
+
+  // Any node that isn't listed is in a piece that has a steady state.
+  claim fails Invalid(_) or every node in 0..network.node_count() {
+    (fails Unbalanced(refusal) and any piece in refusal.pieces { piece.nodes.has(node) })
+      or any nodes: List<Int> {
+        nodes.has(node)
+          and network.is_piece(nodes)
+          and not conditions.is_unbalanced(nodes, fixed, injected)
+      }
+  }
+
   given = Conditions(network, fixed, injected)
   grounded = given.nodes_to_ground(network)
   settled = settle(network, given, grounded, options)
