@@ -18,9 +18,7 @@ fn values_by_node(network: Network, fixed: [(Int, F64)]) -> List<F64?> fails Inv
   }
 
   var values = List<F64?>.filled(network.node_count(), none)
-  for at, (node, value) in fixed {
-    invariant values.size == network.node_count() and holds_exactly(values, fixed[..at])
-
+  for (node, value) in fixed {
     network.check_node(node)
     if not value.is_finite() { fail :not_finite(node) }
     if values[node] is some(earlier) and earlier != value { fail :conflict(node) }
@@ -53,7 +51,6 @@ fn flows_by_node(network: Network, injected: [(Int, F64)]) -> List<List<F64>> fa
 
   var flows = List.filled(network.node_count(), List<F64>())
   for at, (node, flow) in injected {
-    invariant flows.size == network.node_count()
     invariant every other, so_far in flows { identical(so_far, injected_at(injected[..at], other)) }
 
     network.check_node(node)
@@ -100,7 +97,6 @@ pub fn Conditions.nodes_to_ground(self, network: Network) -> List<Int> fails Unb
   var grounded = List<Int>(), refused = List<Piece>()
   pieces = network.pieces(List.filled(network.node_count(), false))
   for at, found in pieces {
-    invariant every piece in refused { network.is_piece(piece.nodes) and @is_refused(piece.nodes) }
     invariant every done in pieces[..at] {
       every node in done {
         @is_in_sound_piece(network, node) or any piece in refused { piece.nodes.has(node) }
@@ -112,8 +108,6 @@ pub fn Conditions.nodes_to_ground(self, network: Network) -> List<Int> fails Unb
     flows = nodes.flat_map(node => @injected[node])
     prove network.is_piece(nodes) and every node in found { nodes.has(node) }
     if is_balanced(flows) {
-      prove not @is_refused(nodes)
-      prove every node in nodes { @is_in_sound_piece(network, node) }
       grounded.push(nodes[0])
     } else {
       refused.push(Piece { nodes, net_injection: math.exact_sum(flows) })

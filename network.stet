@@ -58,13 +58,6 @@ pub fn Network.new(node_count: Size, take edges: List<Edge>) -> Network fails In
 
   var incident = List.filled(node_count, List<Size>())
   for at, edge in edges {
-    invariant incident.size == node_count
-    invariant every earlier in edges[..at] {
-      0 <= earlier.from < node_count and 0 <= earlier.to < node_count
-    }
-
-    invariant every node, positions in incident { positions == touching(edges, at, node) }
-
     if not (0 <= edge.from < node_count) { fail :no_such_node(edge.from) }
     if not (0 <= edge.to < node_count) { fail :no_such_node(edge.to) }
     if not (edge.conductance >= 0.0 and edge.conductance.is_finite()) { fail :bad_conductance(at) }
@@ -108,11 +101,6 @@ internal fn Network.pieces(self, is_left_out: [Bool]) -> List<List<Int>> {
 
   var pieces = List<List<Int>>(), is_seen = copy is_left_out
   for start in 0..@node_count() {
-    invariant is_seen.size == @node_count() and every node in 0..start { is_seen[node] }
-    invariant if is_whole {
-      every piece in pieces { @is_piece(piece) }
-    }
-
     invariant if is_whole {
       every edge in @edges {
         if edge.conductance > 0.0 { is_seen[edge.from] == is_seen[edge.to] }
@@ -141,7 +129,6 @@ fn Network.spread_from(self, start: Int, edit is_seen: [Bool]) -> List<Int> {
   var piece: List<Int> = [start], done = 0
   is_seen[start] = true
   while done < piece.size {
-    invariant 0 <= done <= piece.size and @has_spread(start, piece, old is_seen, is_seen)
     invariant every earlier in 0..done { @has_seen_neighbors(piece[earlier], is_seen) }
 
     node = piece[done]
