@@ -40,8 +40,8 @@ pub fn fill_labels<Label: Key + Copy + Owned>(
 fn guess_ranks(network: Network, known: [Int?], options: Options) -> (List<Guess<Int>?>, Bool) {
   var guesses = known.map(rank => rank.map(label => Guess { label, confidence: 1.0 }))
   var is_converged = true
-  for part in take region.regions_of(network, known.map(rank => rank is not none)) {
-    var free = part
+  for found in take region.regions_of(network, known.map(rank => rank is not none)) {
+    var free = found
     border = free.border.map(node => known[node] else panic("only known nodes are held"))
     nothing = List.filled(free.nodes.size, Wide(0.0))
 

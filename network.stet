@@ -52,6 +52,12 @@ pub spec fn touches(edge: Edge, node: Int) -> Bool {
 
 // Edges may repeat, join a node to itself, or have a conductance of 0.
 pub fn Network.new(node_count: Size, take edges: List<Edge>) -> Network fails Invalid {
+  claim succeeds == every edge in old edges {
+    0 <= edge.from < node_count
+      and 0 <= edge.to < node_count
+      and 0.0 <= edge.conductance < F64.infinity()
+  }
+
   claim if succeeds {
     result.node_count() == node_count and identical(result.edges, old edges)
   }

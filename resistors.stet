@@ -1,7 +1,10 @@
 // Treats a network's edges as conductors, to find the value at each node and the flow along each
 // edge.
 //
-//     network = Network(3, [Edge { from: 0, to: 1, conductance: 1.0 }, Edge { from: 1, to: 2, conductance: 0.5 }])
+//     network = Network(3, [
+//       Edge { from: 0, to: 1, conductance: 1.0 },
+//       Edge { from: 1, to: 2, conductance: 0.5 },
+//     ])
 //     solution = resistors.solve(network, fixed: [(0, 9.0), (2, 0.0)]).or_fail()
 
 pub module
@@ -49,12 +52,14 @@ pub fn solve(
   injected: [(Int, F64)] = [],
   options: Options = Options {},
 ) -> Outcome<Solution> fails Invalid | Unbalanced {
+  // Fixed values come back unchanged.
   claim if succeeds and result is :converged(found) | :unconverged(found) {
     found.values.size == network.node_count()
       and found.flows.size == network.edges.size
       and every (node, value) in fixed { found.values[node] == value }
   }
 
+  // At every other node, the injections and the edges' flows cancel to within the residual.
   claim if succeeds and result is :converged(found) | :unconverged(found) {
     every node in 0..network.node_count() {
       conditions.is_fixed(fixed, node)
@@ -65,12 +70,14 @@ pub fn solve(
     }
   }
 
+  // The edges that `inflows` leaves out carry nothing.
   claim if succeeds and result is :converged(found) | :unconverged(found) {
     every at, edge in network.edges {
       if edge.conductance == 0.0 or edge.from == edge.to { found.flows[at] == 0.0 }
     }
   }
 
+  // A converged solution has a small residual, and no NaN or overflow.
   claim if succeeds and result is :converged(found) {
     found.throughput.is_finite()
       and found.residual <= options.tolerance * found.throughput
@@ -156,8 +163,8 @@ fn settle(
 
   var values = given.fixed.map(value => Wide(value else 0.0))
   var iterations: Size = 0, is_converged = true
-  for part in take region.regions_of(network, is_held) {
-    var free = part
+  for found in take region.regions_of(network, is_held) {
+    var free = found
     held = free.border.map(node => values[node].rounded)
     injected = free.nodes.map(node => Wide.sum(given.injected[node]))
     settled = free.settle(held, injected, options)
