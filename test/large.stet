@@ -9,6 +9,7 @@ import resistors { Edge, Network }
 type Shape = chain | star | plate | rocky_plate | block | tangle | hubs | complete
 
 data TooManyIterations { shape: Shape, iterations: Int }
+data WrongAnswer {}
 
 const max_iterations = 150
 
@@ -41,6 +42,27 @@ fn grid_neighbors(node: Int, strides: [Int], side: Int) -> List<Int> {
     .map(stride => node - stride)
 }
 
+fn seconds_since(start: MonotonicTime) -> Text {
+  "{(Clock.monotonic() - start).float_seconds().to_fixed(2)} s"
+}
+
+// Between neighbors far from the sides of a large plate, the resistance is half of one edge's.
+fn measure_plate(size: Int) {
+  side = size.isqrt()
+  middle = side / 2 * (side + 1)
+  plate = Network(size, edges_of(:plate, size))
+
+  var start = Clock.monotonic()
+  ohms = resistors.resistance(plate, middle, middle + 1).or_fail()
+  Console.print("resistance on a plate: {ohms.to_fixed(6)}, {seconds_since(start)}")
+  if not ohms.is_near(0.5, 2.0 / F64(size)) { fail WrongAnswer {} }
+
+  start = Clock.monotonic()
+  guesses = resistors.fill_labels(plate, [(0, 'a'), (middle, 'b'), (size - 1, 'c')]).or_fail()
+  Console.print("three labels on a plate: {seconds_since(start)}")
+  if guesses[1]?.label != 'a' or guesses[middle + 1]?.label != 'b' { fail WrongAnswer {} }
+}
+
 fn main() {
   size = if Env.args() is [count] {
     count.to_int() else panic("give a number of nodes")
@@ -55,10 +77,13 @@ fn main() {
 
     start = Clock.monotonic()
     solution = resistors.solve(Network(size, edges), injected: injected).or_fail()
-    seconds = (Clock.monotonic() - start).float_seconds().to_fixed(2)
-    Console.print("{shape}: {edge_count} edges, {solution.iterations} iterations, {seconds} s")
+    Console.print(
+      "{shape}: {edge_count} edges, {solution.iterations} iterations, {seconds_since(start)}"
+    )
     if solution.iterations > max_iterations {
       fail TooManyIterations { shape, iterations: solution.iterations }
     }
   }
+
+  measure_plate(size)
 }
