@@ -17,3 +17,13 @@
 5. Each edge's flow is its conductance times the drop in value along it.
 6. Every parallel route counts toward a resistance, and a label never reaches a node that has no
    route to it.
+
+## Other rules
+- An edge with a conductance of 0, or from a node to itself, carries no flow and connects nothing.
+- Injections at one node add up. One at a fixed node is absorbed there, and changes nothing.
+- A node may be given the same fixed value or label twice.
+- If two labels' scores are exactly equal, the one that's listed first wins. Rounding may decide a
+  tie that's only exact on paper.
+- Fixed or labeled nodes cut a network into regions. The tolerance and `max_iterations` apply to each
+  region, and to each label, and a solution's `iterations` is the total.
+- The same input always gets the same answer.
