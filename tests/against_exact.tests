@@ -1,0 +1,157 @@
+import math
+import random
+import resistors { Options, Solution, solve }
+import ./exact { Exact, solve_exactly }
+import ./model { Model }
+import ./shapes { network_of, random_edges }
+
+data Problem {
+  size: Size,
+  edges: List<(Int, Int, F64)>,
+  fixed: List<(Int, F64)>,
+  injected: List<(Int, F64)>,
+}
+
+// Returns whether the problem converged, and if it did, expects its true answer.
+fn Problem.try_solving(self, options: Options = Options {}) -> Bool {
+  outcome = solve(network_of(@size, @edges), @fixed, @injected, options)
+  :converged(solution) = outcome else return false
+
+  model = Model(@size, @edges)
+  var grounded = List<Int>()
+  for node in 0..@size {
+    piece = model.piece_of(node)
+    if piece[0] == node and not @fixed.any(pair => piece.has(pair.0)) { grounded.push(node) }
+  }
+
+  expect solution.grounded == grounded
+  held = @fixed + grounded.map(node => (node, 0.0))
+  exact = solve_exactly(@size, @edges, held, @injected)
+  @expect_accurate(solution, exact, held.map(pair => pair.0), options.tolerance)
+  true
+}
+
+// The tolerance applies to each region by itself. It's a fraction of the region's true range of
+// values and of the true flow through it, so a large conductance excuses no error in a flow.
+fn Problem.expect_accurate(self, solution: Solution, exact: Exact, held: [Int], tolerance: F64) {
+  for node in held { expect solution.values[node] == exact.values[node] }
+  for at, (from, to, _) in @edges {
+    if held.has(from) and held.has(to) {
+      expect is_within(solution.flows[at], exact.flows[at], 0.0)
+    }
+  }
+
+  inner = Model(@size, @edges.filter(edge => not held.has(edge.0) and not held.has(edge.1)))
+  for lowest in 0..@size {
+    region = inner.piece_of(lowest)
+    if held.has(lowest) or region[0] != lowest { continue }
+
+    var values = region.map(node => exact.values[node]), positions = List<Int>()
+    var traffic = region.map(node => {
+      math.exact_sum(@injected.filter(pair => pair.0 == node).map(pair => pair.1)).abs()
+    })
+
+    for at, (from, to, conductance) in @edges {
+      if conductance == 0.0 or not (region.has(from) or region.has(to)) { continue }
+      positions.push(at)
+      values.extend([exact.values[from], exact.values[to]])
+      if region.has(from) != region.has(to) { traffic.push(exact.flows[at].abs()) }
+    }
+
+    value_error = tolerance * (values.max() else 0.0) - tolerance * (values.min() else 0.0)
+    flow_error = math.sum_of(traffic, flow => tolerance * flow / 2.0)
+    for node in region {
+      expect is_within(solution.values[node], exact.values[node], value_error)
+    }
+
+    for at in positions {
+      expect is_within(solution.flows[at], exact.flows[at], flow_error)
+    }
+  }
+}
+
+// Both numbers have been rounded, so they may also differ in their last bit.
+fn is_within(found: F64, exact: F64, error: F64) -> Bool {
+  exact.is_finite() and found.is_near(exact, error + max(F64.epsilon() * exact.abs(), 5e-324))
+}
+
+// Conductances range over `decades` powers of ten. Values and injections have either sign, and
+// range over `given_decades`. About half of the pieces have no fixed value, and whatever is
+// injected into one of those is taken out again.
+fn random_problem(seed: Int, decades: F64, given_decades: F64 = 6.0) -> Problem {
+  var rng = random.new(seed)
+  size = 2 + rng.below(14)
+  edges = random_edges(edit rng, size, decades)
+  model = Model(size, edges)
+
+  var fixed = List<(Int, F64)>(), injected = List<(Int, F64)>()
+  for lowest in 0..size {
+    piece = model.piece_of(lowest)
+    if piece[0] != lowest { continue }
+    is_floating = rng.chance(0.5)
+    anchor = piece[rng.below(piece.size)]
+    for node in piece {
+      if not is_floating and (node == anchor or rng.chance(0.2)) {
+        fixed.push((node, random_number(edit rng, given_decades)))
+      }
+
+      if rng.chance(0.3) {
+        flow = random_number(edit rng, given_decades)
+        injected.push((node, flow))
+        if is_floating { injected.push((piece[rng.below(piece.size)], -flow)) }
+      }
+    }
+  }
+
+  Problem { size, edges, fixed, injected }
+}
+
+fn random_number(edit rng: random.Rng, decades: F64) -> F64 {
+  (rng.float() - 0.5) * 10.0.pow(decades * (rng.float() - 0.5))
+}
+
+test "conductances that range over 15 powers of ten converge to the true values and flows" (
+  seed: u32,
+) {
+  for decades in [1.0, 9.0, 15.0] { expect random_problem(seed, decades).try_solving() }
+}
+
+test "with wilder conductances, whatever is called converged has the true values and flows" (
+  seed: u32,
+) {
+  for decades in [25.0, 40.0, 100.0, 300.0] { _ = random_problem(seed, decades).try_solving() }
+}
+
+test "with wild values and injections, whatever is called converged has the true values and flows" (
+  seed: u32,
+) {
+  for (decades, given_decades) in [(1.0, 60.0), (30.0, 60.0), (3.0, 610.0), (610.0, 610.0)] {
+    _ = random_problem(seed, decades, given_decades).try_solving()
+  }
+}
+
+test "with few iterations or another tolerance, whatever is called converged is within it" (
+  seed: u32,
+) {
+  problem = random_problem(seed, 6.0)
+  for max_iterations in [0, 2, 6] { _ = problem.try_solving(Options { max_iterations }) }
+  for tolerance in [0.1, 1e-4, 1e-14] { expect problem.try_solving(Options { tolerance }) }
+}
+
+type Node = Int where 0 <= it < 5
+type Finite = F64 where it.is_finite()
+
+test "whatever the floats, a converged answer is the true one" (
+  links: List<(Node, Node, Finite)>,
+  held: Map<Node, Finite>,
+  sources: List<(Node, Finite)>,
+) {
+  problem = Problem {
+    size: 5,
+    edges: links.map(((from, to, size)) => (Int(from), Int(to), size.abs())),
+    fixed: held.map((node, value) => (Int(node), F64(value))),
+    injected: sources.map(((node, flow)) => (Int(node), F64(flow))),
+  }
+
+  _ = problem.try_solving() catch resistors.Unbalanced(_) { return }
+}
