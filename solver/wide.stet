@@ -3,15 +3,19 @@
 // The values at the two ends of a very good conductor can agree in all 16 of a float's digits, and
 // its flow depends on their difference.
 
+import math
+
 // `rest` is what rounding left out of `rounded`.
 pub type Wide { pub readonly rounded: F64, rest: F64 }
 
 pub fn Wide.new(number: F64) -> Wide { Wide { rounded: number, rest: 0.0 } }
 
+// Adding them one at a time would lose a small number among large ones that later cancel.
 pub fn Wide.sum(numbers: [F64]) -> Wide {
-  var total = Wide(0.0)
-  for number in numbers { total = total.plus(Wide(number)) }
-  total
+  if numbers.size <= 1 { return Wide(numbers.first() else 0.0) }
+
+  rounded = math.exact_sum(numbers)
+  Wide { rounded, rest: math.exact_sum(numbers + [-rounded]) }
 }
 
 // Knuth's two-sum, which is exact.

@@ -8,3 +8,7 @@ test "it agrees with exact integers that are too long for a float" (a: i32, b: i
   high = Wide(F64(Int(exact >> 40))).times(F64(1 << 40))
   expect wide.minus(high) == Wide(F64(Int(exact - ((exact >> 40) << 40))))
 }
+
+test "a sum keeps its first 32 digits, whatever cancels on the way" {
+  expect Wide.sum([1e80, 1e40, 1.0, 1e-25, -1e80, -1e40]) == Wide { rounded: 1.0, rest: 1e-25 }
+}

@@ -130,6 +130,17 @@ test "with wild values and injections, whatever is called converged has the true
   }
 }
 
+test "injections that cancel at one node change nothing, however large they are" (seed: u32) {
+  var problem = random_problem(seed, 6.0), rng = random.new(seed)
+  for _ in 0..8 {
+    (node, flow) = (rng.below(2), random_number(edit rng, 200.0))
+    problem.injected.extend([(node, flow), (node, -flow)])
+  }
+
+  rng.shuffle(edit problem.injected)
+  expect problem.try_solving()
+}
+
 test "with few iterations or another tolerance, whatever is called converged is within it" (
   seed: u32,
 ) {

@@ -83,3 +83,9 @@ test "an overflow is marked unconverged" {
   expect solve(network_of(2, [(0, 1, 1e300)]), fixed: [(0, 1e300), (1, 0.0)]) is :unconverged(_)
   expect solve(network_of(2, [(0, 1, 1e-300)]), [(0, 0.0)], [(1, 1e300)]) is :unconverged(_)
 }
+
+test "a small injection isn't lost among huge ones that cancel" {
+  injected = [1e40, 1e20, 1.0, -1e40, -1e20].map(flow => (1, flow))
+  solution = solve(network_of(2, [(1, 0, 0.5)]), [(0, 0.0)], injected).or_fail()
+  expect solution.values == [0.0, 2.0] and solution.flows == [1.0]
+}
