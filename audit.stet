@@ -1,5 +1,5 @@
-// Measures how well the flows that a caller gets are balanced. It uses nothing of the solver's, so
-// a mistake there can't make the residual look small.
+// Measures how well the flows that a caller gets are balanced, and whether they match the values.
+// It uses nothing of the solver's, so a mistake there can't make a wrong answer look right.
 
 import math
 import ./conditions { Conditions }
@@ -72,4 +72,37 @@ pub fn throughput(network: Network, conditions: Conditions, flows: [F64]) -> F64
   }
 
   total / 2.0
+}
+
+// The drop that a flow implies is the one between two values, apart from rounding. The two values,
+// their difference, the flow and its quotient have been rounded, which adds up to under 5 epsilons
+// of the larger value. What underflows may also be off by a few of the smallest floats.
+pub spec fn obeys_ohms_law(flow: F64, conductance: F64, from: F64, to: F64) -> Bool {
+  gap = (flow / conductance - (from - to)).abs()
+  excess = gap - 5.0 * F64.epsilon() * max(from.abs(), to.abs())
+  excess <= 0.0 or excess <= 2e-323 + 2e-323 / conductance
+}
+
+// Whether each edge's flow is its conductance times the drop in value along it.
+pub fn flows_match_values(network: Network, values: [F64], flows: [F64]) -> Bool {
+  require values.size == network.node_count(), flows.size == network.edges.size
+
+  claim result == every at, edge in network.edges {
+    if edge.conductance > 0.0 {
+      obeys_ohms_law(flows[at], edge.conductance, values[edge.from], values[edge.to])
+    }
+  }
+
+  for at, edge in network.edges {
+    if not (edge.conductance > 0.0) { continue }
+    (from, to) = (values[edge.from], values[edge.to])
+    rounding = 5.0 * F64.epsilon() * max(from.abs(), to.abs())
+    excess = (flows[at] / edge.conductance - (from - to)).abs() - rounding
+
+    // Arithmetic on the smallest floats is slow, so it's left for the few edges that need it.
+    if excess <= 0.0 { continue }
+    if not (excess <= 2e-323 + 2e-323 / edge.conductance) { return false }
+  }
+
+  true
 }

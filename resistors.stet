@@ -85,6 +85,20 @@ pub fn solve(
       and (every flow in found.flows { flow.is_finite() })
   }
 
+  // In a converged solution, each flow is its conductance times the drop in the returned values.
+  claim if succeeds and result is :converged(found) {
+    every at, edge in network.edges {
+      if edge.conductance > 0.0 {
+        audit.obeys_ohms_law(
+          found.flows[at],
+          edge.conductance,
+          found.values[edge.from],
+          found.values[edge.to],
+        )
+      }
+    }
+  }
+
   claim (fails Invalid(_)) == not conditions.are_valid(network.node_count(), fixed, injected)
 
   // Each piece that's listed is a whole one, and deserves to be refused.
@@ -121,6 +135,7 @@ pub fn solve(
     and residual <= options.tolerance * throughput
     and values.all(value => value.is_finite())
     and flows.all(flow => flow.is_finite())
+    and audit.flows_match_values(network, values, flows)
   solution = Solution {
     values,
     flows,

@@ -27,10 +27,12 @@ fn expect_honest(
   }
 }
 
-// Rule 5, to within the rounding of the values and the flow.
-fn expect_ohms_law(network: Network, solution: Solution) {
+// Rule 5, converged or not, to within the rounding of the values and the flow. That's a wide margin
+// for a very good conductor, so against_exact.tests also compares each flow with the true one.
+fn expect_ohms_law(network: Network, solution: Solution, may_overflow: Bool = false) {
   for at, edge in network.edges {
     (from, to) = (solution.values[edge.from], solution.values[edge.to])
+    if may_overflow and not (edge.conductance * (from - to)).is_finite() { continue }
     rounding = 4.0 * F64.epsilon() * max(from.abs(), to.abs()) * edge.conductance
     expect solution.flows[at].is_near(
       edge.conductance * (from - to),
@@ -99,8 +101,8 @@ fn try_random(seed: Int, decades: F64, options: Options = Options {}) -> Bool {
 
   outcome = solve(network, fixed, injected, options)
   expect_honest(network, fixed, injected, outcome.best_effort())
+  expect_ohms_law(network, outcome.best_effort(), may_overflow: outcome is :unconverged(_))
   :converged(solution) = outcome else return false
-  expect_ohms_law(network, solution)
   expect_values(solution.values, model.values(Map.of_pairs(fixed), injected))
   true
 }
