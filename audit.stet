@@ -2,7 +2,7 @@
 // It uses nothing of the solver's, so a mistake there can't make a wrong answer look right.
 
 import math
-import ./conditions { Conditions }
+import ./conditions { Conditions, is_fixed }
 import ./network { Network, touching }
 
 // The flow into a node along each edge that can carry any.
@@ -57,21 +57,54 @@ pub fn residual(network: Network, conditions: Conditions, flows: [F64]) -> F64 {
   if largest == 0.0 { 0.0 } else { largest.nextafter(F64.infinity()) }
 }
 
+// Whether `total` is half the sum of these flows' sizes, rounded once.
+pub spec fn is_half_of(flows: [F64], total: F64) -> Bool {
+  flows.size <= 1 << 48 and identical(total, math.exact_sum(flows.map(flow => flow.abs())) / 2.0)
+}
+
+// The flows that enter or leave the nodes that aren't fixed, taken as a whole: their injections,
+// and the flow along each edge that has just one fixed end.
+pub spec fn free_traffic(
+  network: Network,
+  fixed: [(Int, F64)],
+  injected: [(Int, F64)],
+  flows: [F64],
+) -> [F64] {
+  crossing = range_list(0, min(network.edges.size, flows.size)).filter(at => {
+    is_fixed(fixed, network.edges[at].from) != is_fixed(fixed, network.edges[at].to)
+  })
+
+  injected.filter(pair => not is_fixed(fixed, pair.0)).map(pair => pair.1)
+    + crossing.map(at => flows[at])
+}
+
 // Returns the flow that passes through the nodes that aren't fixed. It's half of all that enters or
 // leaves them, by injection or along an edge to a fixed node.
-pub fn throughput(network: Network, conditions: Conditions, flows: [F64]) -> F64 {
-  var total = 0.0
-  for node, injected in conditions.injected {
-    if conditions.fixed[node] is none { total += math.sum_of(injected, flow => flow.abs()) }
-  }
+pub fn throughput(
+  network: Network,
+  fixed: [(Int, F64)],
+  injected: [(Int, F64)],
+  flows: [F64],
+) -> F64 {
+  require flows.size == network.edges.size
 
+  claim is_half_of(free_traffic(network, fixed, injected, flows), result)
+
+  var is_free = List.filled(network.node_count(), true)
+  for (node, _) in fixed { is_free[node] = false }
+  prove every node, flag in is_free { flag == not is_fixed(fixed, node) }
+
+  var sizes = injected.filter(pair => is_free[pair.0]).map(pair => pair.1.abs())
   for at, edge in network.edges {
-    if (conditions.fixed[edge.from] is none) != (conditions.fixed[edge.to] is none) {
-      total += flows[at].abs()
-    }
+    invariant identical(
+      sizes,
+      free_traffic(network, fixed, injected, flows[..at]).map(flow => flow.abs()),
+    )
+
+    if is_free[edge.from] != is_free[edge.to] { sizes.push(flows[at].abs()) }
   }
 
-  total / 2.0
+  math.exact_sum(sizes) / 2.0
 }
 
 // The drop that a flow implies is the one between two values, apart from rounding. The two values,

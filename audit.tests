@@ -4,8 +4,10 @@ import ./network { Edge }
 fn audit(flows: [F64]) -> (F64, F64) {
   edges = [(0, 1), (2, 1), (2, 3), (0, 3)].map(((from, to)) => Edge { from, to, conductance: 1.0 })
   network = Network(4, edges)
-  conditions = Conditions(network, [(0, 1.0), (3, 0.0)], [(1, 2.0), (0, 50.0)])
-  (residual(network, conditions, flows), throughput(network, conditions, flows))
+  fixed = [(0, 1.0), (3, 0.0)]
+  injected = [(1, 2.0), (0, 50.0)]
+  conditions = Conditions(network, fixed, injected)
+  (residual(network, conditions, flows), throughput(network, fixed, injected, flows))
 }
 
 test "balanced flows have no residual, and what bypasses the free nodes doesn't count" {

@@ -5,11 +5,32 @@ import math
 import ./network { Invalid, Network }
 
 // Each list has an item for each node.
-pub type Conditions { pub readonly fixed: List<F64?>, pub readonly injected: List<List<F64>> }
+pub type Conditions {
+  pub readonly fixed: List<F64?>,
+  pub readonly injected: List<List<F64>>,
+  // The caller's own lists, so that claims can be about those.
+  pub readonly fixed_pairs: ProofOnly<List<(Int, F64)>>,
+  pub readonly injected_pairs: ProofOnly<List<(Int, F64)>>,
+}
+  claim holds_exactly(@fixed, @fixed_pairs)
+  claim every node, flows in @injected { identical(flows, injected_at(@injected_pairs, node)) }
 
 pub fn Conditions.new(network: Network, fixed: [(Int, F64)], injected: [(Int, F64)]) -> Conditions
     fails Invalid {
-  Conditions { fixed: values_by_node(network, fixed), injected: flows_by_node(network, injected) }
+  claim succeeds == are_valid(network.node_count(), fixed, injected)
+  claim if succeeds {
+    result.fixed.size == network.node_count()
+      and result.injected.size == network.node_count()
+      and identical(result.fixed_pairs, fixed)
+      and identical(result.injected_pairs, injected)
+  }
+
+  Conditions {
+    fixed: values_by_node(network, fixed),
+    injected: flows_by_node(network, injected),
+    fixed_pairs: proof_only(fixed),
+    injected_pairs: proof_only(injected),
+  }
 }
 
 fn values_by_node(network: Network, fixed: [(Int, F64)]) -> List<F64?> fails Invalid {
@@ -85,12 +106,12 @@ pub fn Conditions.nodes_to_ground(self, network: Network) -> List<Int> fails Unb
 
   claim if fails Unbalanced(refusal) {
     refusal.pieces.size > 0 and every piece in refusal.pieces {
-      network.is_piece(piece.nodes) and @is_refused(piece.nodes)
+      network.is_piece(piece.nodes) and is_unbalanced(piece.nodes, @fixed_pairs, @injected_pairs)
     }
   }
 
   claim every node in 0..network.node_count() {
-    @is_in_sound_piece(network, node)
+    is_in_sound_piece(network, node, @fixed_pairs, @injected_pairs)
       or (fails Unbalanced(refusal) and any piece in refusal.pieces { piece.nodes.has(node) })
   }
 
@@ -99,7 +120,8 @@ pub fn Conditions.nodes_to_ground(self, network: Network) -> List<Int> fails Unb
   for at, found in pieces {
     invariant every done in pieces[..at] {
       every node in done {
-        @is_in_sound_piece(network, node) or any piece in refused { piece.nodes.has(node) }
+        is_in_sound_piece(network, node, @fixed_pairs, @injected_pairs)
+          or any piece in refused { piece.nodes.has(node) }
       }
     }
 
@@ -107,6 +129,7 @@ pub fn Conditions.nodes_to_ground(self, network: Network) -> List<Int> fails Unb
     nodes = found.sorted()
     flows = nodes.flat_map(node => @injected[node])
     prove network.is_piece(nodes) and every node in found { nodes.has(node) }
+    prove identical(flows, nodes.flat_map(node => injected_at(@injected_pairs, node)))
     if is_balanced(flows) {
       grounded.push(nodes[0])
     } else {
@@ -141,16 +164,14 @@ pub spec fn is_unbalanced(nodes: [Int], fixed: [(Int, F64)], injected: [(Int, F6
     and not cancel_out(nodes.flat_map(node => injected_at(injected, node)))
 }
 
-// None of these nodes is fixed, and what's injected into them doesn't balance.
-spec fn Conditions.is_refused(self, nodes: [Int]) -> Bool {
-  (every node in nodes {
-    0 <= node < min(@fixed.size, @injected.size) and @fixed[node] is none
-  }) and not cancel_out(nodes.flat_map(node => @injected[node]))
-}
-
-spec fn Conditions.is_in_sound_piece(self, network: Network, node: Int) -> Bool {
+pub spec fn is_in_sound_piece(
+  network: Network,
+  node: Int,
+  fixed: [(Int, F64)],
+  injected: [(Int, F64)],
+) -> Bool {
   any nodes: List<Int> {
-    nodes.has(node) and network.is_piece(nodes) and not @is_refused(nodes)
+    nodes.has(node) and network.is_piece(nodes) and not is_unbalanced(nodes, fixed, injected)
   }
 }
 

@@ -77,9 +77,15 @@ pub fn solve(
     }
   }
 
+  // The throughput is half of all that enters or leaves the nodes that aren't fixed.
+  claim if succeeds and result is :converged(found) | :unconverged(found) {
+    audit.is_half_of(audit.free_traffic(network, fixed, injected, found.flows), found.throughput)
+  }
+
   // A converged solution has a small residual, and no NaN or overflow.
   claim if succeeds and result is :converged(found) {
     found.throughput.is_finite()
+      and found.residual.is_finite()
       and found.residual <= options.tolerance * found.throughput
       and (every value in found.values { value.is_finite() })
       and (every flow in found.flows { flow.is_finite() })
@@ -111,11 +117,7 @@ pub fn solve(
   // Any node that isn't listed is in a piece that has a steady state.
   claim fails Invalid(_) or every node in 0..network.node_count() {
     (fails Unbalanced(refusal) and any piece in refusal.pieces { piece.nodes.has(node) })
-      or any nodes: List<Int> {
-        nodes.has(node)
-          and network.is_piece(nodes)
-          and not conditions.is_unbalanced(nodes, fixed, injected)
-      }
+      or conditions.is_in_sound_piece(network, node, fixed, injected)
   }
 
   given = Conditions(network, fixed, injected)
@@ -128,10 +130,11 @@ pub fn solve(
   )
   flows = network.edges.map(edge => flow_along(edge, settled.values))
   residual = audit.residual(network, given, flows)
-  throughput = audit.throughput(network, given, flows)
+  throughput = audit.throughput(network, fixed, injected, flows)
 
   is_converged = settled.is_converged
     and throughput.is_finite()
+    and residual.is_finite()
     and residual <= options.tolerance * throughput
     and values.all(value => value.is_finite())
     and flows.all(flow => flow.is_finite())
