@@ -144,8 +144,25 @@ pub fn Conditions.nodes_to_ground(self, network: Network) -> List<Int> fails Unb
 // Whether flows add up to 0, apart from the rounding that a caller's own sum of them could have.
 // To ask for more would refuse 0.1, 0.2 and -0.3.
 fn is_balanced(flows: [F64]) -> Bool {
-  rounding = math.sum_of(flows, flow => flow.abs() * F64.epsilon())
-  math.exact_sum(flows).abs() <= rounding * F64(flows.count(flow => flow != 0.0))
+  claim result == cancel_out(flows)
+
+  // Whatever is allowed for rounding, flow never vanishes into a piece or comes from nowhere, and
+  // injections that cancel exactly are never refused.
+  claim if result {
+    flows.any(flow => flow > 0.0) == flows.any(flow => flow < 0.0)
+  }
+
+  claim if flows.all(flow => flow == 0.0) { result }
+  claim if flows.any(flow => flow > 0.0) and flows.any(flow => flow < 0.0) {
+    result or math.exact_sum(flows) != 0.0
+  }
+
+  (has_source, has_sink) = (flows.any(flow => flow > 0.0), flows.any(flow => flow < 0.0))
+  if not (has_source and has_sink) { return has_source == has_sink }
+
+  net = math.exact_sum(flows).abs()
+  rounding = math.exact_sum(flows.map(flow => flow.abs() * F64.epsilon()))
+  net == 0.0 or net <= rounding * F64(flows.count(flow => flow != 0.0))
 }
 
 // Every node exists, every number is finite, and no node is fixed to two values.
@@ -175,4 +192,15 @@ pub spec fn is_in_sound_piece(
   }
 }
 
-spec fn cancel_out(flows: [F64]) -> Bool { flows.size <= 1 << 48 and is_balanced(flows) }
+// Injections balance if they're all 0, or if they go both ways and their sum is no more than the
+// number that aren't 0, times 2^-52, times the sum of their sizes.
+spec fn cancel_out(flows: [F64]) -> Bool {
+  goes_in = any flow in flows { flow > 0.0 }
+  goes_out = any flow in flows { flow < 0.0 }
+  if not goes_in and not goes_out { return true }
+  if not goes_in or not goes_out or flows.size > 1 << 48 { return false }
+
+  net = math.exact_sum(flows)
+  roundings = flows.map(flow => flow.abs() * 2.220446049250313e-16)
+  net == 0.0 or net.abs() <= math.exact_sum(roundings) * F64(flows.count(flow => flow != 0.0))
+}

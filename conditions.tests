@@ -36,6 +36,30 @@ test "a small imbalance is still one, at any scale" {
   expect not is_balanced(List.filled(10_000, 0.0) + [1.0, -1.0 + 1e-14])
 }
 
+test "the allowance for rounding ends where NOTES.md says, at any scale" {
+  unit = each(1.0, -1.0, 2.0.powi(-900), 2.0.powi(1000))
+
+  // Two injections whose sizes add up to about 2 may be off by 4 epsilons, and four by 16.
+  for (ones, allowed) in [([-1.0], 4.0), ([-1.0, 0.0, 1.0, -1.0], 16.0)] {
+    expect is_balanced((ones + [1.0 + allowed * F64.epsilon()]).map(flow => flow * unit))
+    expect not is_balanced(
+      (ones + [1.0 + (allowed + 1.0) * F64.epsilon()]).map(flow => flow * unit)
+    )
+  }
+}
+
+test "taking out the float sum of what was put in balances, and missing a billionth doesn't" (
+  amounts: List<i32>,
+  exponent: i8,
+) {
+  flows = amounts.map(amount => F64(amount) * 10.0.powi(2 * Int(exponent) - 1))
+  var total = 0.0, sizes = 0.0
+  for flow in flows { (total, sizes) = (total + flow, sizes + flow.abs()) }
+
+  expect is_balanced(flows + [-total])
+  expect sizes == 0.0 or not is_balanced(flows + [1e-9 * sizes - total])
+}
+
 test "a node may be fixed twice only to one value" {
   expect grounded([(0, 1.0), (0, 1.0)], []) == [1, 3]
   expect grounded([(0, 1.0), (0, 2.0)], []) fails Invalid.conflict(0)
