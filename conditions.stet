@@ -1,6 +1,8 @@
 // The values that are fixed and the flows that are injected, and whether they leave a network with
 // an answer.
 
+part proofs/conditions
+
 import math
 import ./network { Invalid, Network }
 
@@ -115,6 +117,14 @@ pub fn Conditions.nodes_to_ground(self, network: Network) -> List<Int> fails Unb
       or (fails Unbalanced(refusal) and any piece in refusal.pieces { piece.nodes.has(node) })
   }
 
+  claim if fails Unbalanced(refusal) {
+    are_in_order(refusal.pieces)
+      and are_apart(refusal.pieces)
+      and every piece in refusal.pieces { has_true_net(piece, @injected_pairs) }
+  }
+
+  claim if succeeds { are_grounds(result, network, @fixed_pairs) }
+
   var grounded = List<Int>(), refused = List<Piece>()
   pieces = network.pieces(List.filled(network.node_count(), false))
   for at, found in pieces {
@@ -125,10 +135,27 @@ pub fn Conditions.nodes_to_ground(self, network: Network) -> List<Int> fails Unb
       }
     }
 
+    invariant is_ascending(grounded) and are_in_order(refused)
+    invariant every piece in refused { has_true_net(piece, @injected_pairs) }
+    invariant every later in at..pieces.size {
+      (every node in grounded { node < pieces[later][0] })
+        and every piece in refused { piece.nodes[0] < pieces[later][0] }
+    }
+
+    invariant every node in grounded {
+      0 <= node < network.node_count() and is_ground(network, node, @fixed_pairs)
+    }
+
+    invariant refused.size > 0 or every done in pieces[..at] {
+      every node in done {
+        grounded.has(node) or not is_ground(network, node, @fixed_pairs)
+      }
+    }
+
     if found.any(node => @fixed[node] is not none) { continue }
     nodes = found.sorted()
+    proof sorted_piece(network, found, nodes)
     flows = nodes.flat_map(node => @injected[node])
-    prove network.is_piece(nodes) and every node in found { nodes.has(node) }
     prove identical(flows, nodes.flat_map(node => injected_at(@injected_pairs, node)))
     if is_balanced(flows) {
       grounded.push(nodes[0])
@@ -137,6 +164,7 @@ pub fn Conditions.nodes_to_ground(self, network: Network) -> List<Int> fails Unb
     }
   }
 
+  proof pieces_are_apart(network, refused)
   if not refused.is_empty() { fail Unbalanced { pieces: refused } }
   grounded
 }
@@ -189,6 +217,49 @@ pub spec fn is_in_sound_piece(
 ) -> Bool {
   any nodes: List<Int> {
     nodes.has(node) and network.is_piece(nodes) and not is_unbalanced(nodes, fixed, injected)
+  }
+}
+
+// Each piece's nodes are in order, and the pieces are in the order of their lowest nodes.
+pub spec fn are_in_order(pieces: [Piece]) -> Bool {
+  (every piece in pieces { piece.nodes.size > 0 and is_ascending(piece.nodes) })
+    and every later, piece in pieces {
+      every earlier in 0..later { pieces[earlier].nodes[0] < piece.nodes[0] }
+    }
+}
+
+// No node is in two pieces.
+pub spec fn are_apart(pieces: [Piece]) -> Bool {
+  every later, piece in pieces {
+    every earlier in 0..later {
+      every node in piece.nodes { not pieces[earlier].nodes.has(node) }
+    }
+  }
+}
+
+spec fn is_ascending(nodes: [Int]) -> Bool {
+  every later, node in nodes {
+    every earlier in 0..later { nodes[earlier] < node }
+  }
+}
+
+// A piece's net injection is the sum of all that's injected at its nodes, rounded once.
+pub spec fn has_true_net(piece: Piece, injected: [(Int, F64)]) -> Bool {
+  flows = piece.nodes.flat_map(node => injected_at(injected, node))
+  flows.size <= 1 << 48 and identical(piece.net_injection, math.exact_sum(flows))
+}
+
+// These are, in order, the lowest nodes of exactly the pieces that have no fixed value.
+pub spec fn are_grounds(nodes: [Int], network: Network, fixed: [(Int, F64)]) -> Bool {
+  is_ascending(nodes)
+    and (every node in nodes { 0 <= node < network.node_count() })
+    and every node in 0..network.node_count() { nodes.has(node) == is_ground(network, node, fixed) }
+}
+
+// No route leads from this node to a lower one, or to one that's fixed.
+spec fn is_ground(network: Network, node: Int, fixed: [(Int, F64)]) -> Bool {
+  every other in 0..network.node_count() {
+    if network.are_joined(node, other) { node <= other and not is_fixed(fixed, other) }
   }
 }
 

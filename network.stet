@@ -101,6 +101,14 @@ internal fn Network.pieces(self, is_left_out: [Bool]) -> List<List<Int>> {
     every piece in result { @is_piece(piece) }
   }
 
+  claim every piece in result {
+    piece.size > 0 and every node in piece { piece[0] <= node }
+  }
+
+  claim every later, piece in result {
+    every earlier in 0..later { result[earlier][0] < piece[0] }
+  }
+
   claim every node, flag in is_left_out {
     flag or any piece in result { piece.has(node) }
   }
@@ -117,6 +125,11 @@ internal fn Network.pieces(self, is_left_out: [Bool]) -> List<List<Int>> {
       if flag {
         is_left_out[node] or any piece in pieces { piece.has(node) }
       }
+    }
+
+    invariant every node in 0..start { is_seen[node] }
+    invariant every piece in pieces {
+      piece.size > 0 and piece[0] < start and every node in piece { piece[0] <= node }
     }
 
     if not is_seen[start] { pieces.push(@spread_from(start, edit is_seen)) }
@@ -191,7 +204,7 @@ pub spec fn Network.is_piece(self, nodes: [Int]) -> Bool {
 spec fn Network.has_spread(self, start: Int, piece: [Int], before: [Bool], after: [Bool]) -> Bool {
   before.size == @node_count()
     and after.size == before.size
-    and piece.has(start)
+    and piece.first() == start
     and (every node in piece {
       0 <= node < before.size
         and not before[node]

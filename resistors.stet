@@ -105,13 +105,25 @@ pub fn solve(
     }
   }
 
+  // The lowest node of each piece that has no fixed value is grounded, and no other.
+  claim if succeeds and result is :converged(found) | :unconverged(found) {
+    conditions.are_grounds(found.grounded, network, fixed)
+  }
+
   claim (fails Invalid(_)) == not conditions.are_valid(network.node_count(), fixed, injected)
 
   // Each piece that's listed is a whole one, and deserves to be refused.
   claim if fails Unbalanced(refusal) {
     refusal.pieces.size > 0 and every piece in refusal.pieces {
-      network.is_piece(piece.nodes) and conditions.is_unbalanced(piece.nodes, fixed, injected)
+      network.is_piece(piece.nodes)
+        and conditions.is_unbalanced(piece.nodes, fixed, injected)
+        and conditions.has_true_net(piece, injected)
     }
+  }
+
+  // The pieces and their nodes are in order, and no node is in two of them.
+  claim if fails Unbalanced(refusal) {
+    conditions.are_in_order(refusal.pieces) and conditions.are_apart(refusal.pieces)
   }
 
   // Any node that isn't listed is in a piece that has a steady state.

@@ -1,0 +1,52 @@
+// Lemmas for the order of a refusal's pieces and their nodes.
+
+part of conditions
+
+proof fn sorted_piece(network: Network, found: [Int], nodes: [Int]) {
+  require network.is_piece(found), every node in found { found[0] <= node }
+  require is_permutation(nodes, found), nodes.sorted((a, b) => a < b)
+
+  claim network.is_piece(nodes) and is_ascending(nodes) and nodes[0] == found[0]
+  claim (every node in found { nodes.has(node) }) and every node in nodes { found.has(node) }
+
+  prove every node in nodes { nodes.count_of(node) == 1 }
+
+  no_repeats(nodes)
+}
+
+proof fn no_repeats(nodes: [Int]) {
+  require every node in nodes { nodes.count_of(node) == 1 }
+
+  claim every later, node in nodes {
+    every earlier in 0..later { nodes[earlier] != node }
+  } by {
+    prove nodes.count_of(node) == nodes[..later].count_of(node) + nodes[later..].count_of(node)
+    prove nodes[later..].count_of(node) >= 1
+    prove nodes[..later].count_of(nodes[earlier]) >= 1
+  }
+}
+
+// Two pieces that have a node in common are the same one.
+proof fn pieces_are_apart(network: Network, pieces: [Piece]) {
+  require are_in_order(pieces), every piece in pieces { network.is_piece(piece.nodes) }
+
+  claim are_apart(pieces)
+
+  prove every later, piece in pieces {
+    every earlier in 0..later {
+      every node in piece.nodes { not pieces[earlier].nodes.has(node) }
+    }
+  } by {
+    lower_piece_is_apart(network, pieces[earlier], piece)
+  }
+}
+
+proof fn lower_piece_is_apart(network: Network, lower: Piece, higher: Piece) {
+  require network.is_piece(lower.nodes), network.is_piece(higher.nodes)
+  require is_ascending(higher.nodes), lower.nodes[0] < higher.nodes[0]
+
+  claim every node in higher.nodes { not lower.nodes.has(node) } by {
+    prove not higher.nodes.has(lower.nodes[0])
+    prove not network.are_joined(lower.nodes[0], node)
+  }
+}
