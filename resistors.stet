@@ -171,6 +171,23 @@ pub fn resistance(
   to: Int,
   options: Options = Options {},
 ) -> Outcome<F64> fails Invalid {
+  claim succeeds == (0 <= from < network.node_count() and 0 <= to < network.node_count())
+
+  // Two nodes with no route between them are always found to be infinitely far apart. Any other
+  // converged resistance is finite, so an overflow is never taken for a missing route.
+  claim if succeeds and not network.are_joined(from, to) {
+    result is :converged(ohms) and ohms == F64.infinity()
+  }
+
+  claim if succeeds and network.are_joined(from, to) and result is :converged(ohms) {
+    ohms.is_finite()
+  }
+
+  claim if succeeds and from == to {
+    result is :converged(ohms) | :unconverged(ohms) and ohms == 0.0
+  }
+
+  proof conditions.one_source_and_sink(from, to)
   solved = solve(network, [(to, 0.0)], [(from, 1.0)], options) catch Unbalanced(_) {
     return :converged(F64.infinity())
   }

@@ -1,4 +1,4 @@
-// Lemmas for the order of a refusal's pieces and their nodes.
+// Lemmas about which pieces are refused, and in what order.
 
 part of conditions
 
@@ -49,4 +49,25 @@ proof fn lower_piece_is_apart(network: Network, lower: Piece, higher: Piece) {
     prove not higher.nodes.has(lower.nodes[0])
     prove not network.are_joined(lower.nodes[0], node)
   }
+}
+
+// With one source and one fixed node, a piece is unbalanced just if it has only the source.
+pub proof fn one_source_and_sink(from: Int, to: Int) {
+  spec fixed = [(to, 0.0)]
+  spec injected = [(from, 1.0)]
+
+  claim every nodes: List<Int> {
+    is_unbalanced(nodes, fixed, injected) == (nodes.has(from) and not nodes.has(to))
+  } by {
+    only_flow(nodes, from)
+  }
+}
+
+proof fn only_flow(nodes: [Int], from: Int) {
+  spec flows = nodes.flat_map(node => injected_at([(from, 1.0)], node))
+
+  claim every flow in flows { flow == 1.0 }
+  claim (flows.size > 0) == nodes.has(from)
+
+  if nodes.size > 0 { only_flow(nodes[..nodes.size - 1], from) }
 }

@@ -1,5 +1,7 @@
 import random
 import resistors { Edge, Invalid, Network, Options, resistance }
+import ./exact { solve_exactly }
+import ./model { Model }
 import ./shapes { grid, network_of, random_edges }
 
 fn ohms(network: Network, from: Int, to: Int) -> F64 { resistance(network, from, to).or_fail() }
@@ -27,6 +29,10 @@ test "a node is 0 from itself, and infinitely far from another piece" {
   expect ohms(network, 1, 1) == 0.0 and ohms(network, 1, 2) == F64.infinity()
 }
 
+test "a resistance too large for a float is unconverged, and isn't taken for a missing route" {
+  expect resistance(network_of(3, [(0, 1, 1e-308), (1, 2, 1e-308)]), 0, 2) is :unconverged(_)
+}
+
 test "an unknown node is refused" {
   expect resistance(network_of(2, []), 0, 2) fails Invalid.no_such_node(2)
   expect resistance(network_of(2, []), -1, 0) fails Invalid.no_such_node(-1)
@@ -52,4 +58,27 @@ test "each edge's conductance times its resistance adds up to one less than the 
   network = grid(6, (from, to) => F64(1 + from * to % 7))
   shares = network.edges.map(edge => edge.conductance * ohms(network, edge.from, edge.to))
   expect shares.sum().is_near(35.0, 1e-8)
+}
+
+test "a converged resistance is the true one, and up to 15 powers of ten it converges" (seed: u32) {
+  var rng = random.new(seed)
+  for decades in [1.0, 15.0, 40.0, 300.0] {
+    edges = random_edges(edit rng, 10, decades)
+    (from, to) = (rng.below(10), rng.below(10))
+    :converged(found) = resistance(network_of(10, edges), from, to) else {
+      expect decades > 15.0
+      continue
+    }
+
+    piece = Model(10, edges).piece_of(to)
+    if not piece.has(from) {
+      expect found == F64.infinity()
+      continue
+    }
+
+    held =
+      List.filled_by(10, node => (node, 0.0)).filter(pair => pair.0 == to or not piece.has(pair.0))
+    exact = solve_exactly(10, edges, held, [(from, 1.0)]).values[from]
+    expect found.is_near(exact, 1e-10 * exact)
+  }
 }
