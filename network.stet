@@ -101,6 +101,7 @@ internal fn Network.pieces(self, is_left_out: [Bool]) -> List<List<Int>> {
     every piece in result { @is_piece(piece) }
   }
 
+  claim every piece in result { @is_region(piece, is_left_out) }
   claim every piece in result {
     piece.size > 0 and every node in piece { piece[0] <= node }
   }
@@ -127,6 +128,17 @@ internal fn Network.pieces(self, is_left_out: [Bool]) -> List<List<Int>> {
       }
     }
 
+    invariant every node, flag in is_left_out {
+      if flag { is_seen[node] }
+    }
+
+    invariant every edge in @edges {
+      if edge.conductance > 0.0 and not is_left_out[edge.from] and not is_left_out[edge.to] {
+        is_seen[edge.from] == is_seen[edge.to]
+      }
+    }
+
+    invariant every piece in pieces { @is_region(piece, is_left_out) }
     invariant every node in 0..start { is_seen[node] }
     invariant every piece in pieces {
       piece.size > 0 and piece[0] < start and every node in piece { piece[0] <= node }
@@ -196,6 +208,21 @@ pub spec fn Network.is_piece(self, nodes: [Int]) -> Bool {
     and (every node in nodes { 0 <= node < @node_count() and nodes.count_of(node) == 1 })
     and every a in nodes {
       every b in nodes { @are_joined(a, b) }
+    }
+}
+
+// These nodes are all joined, none is held, and any edge that conducts out of them leads to one
+// that is.
+pub spec fn Network.is_region(self, nodes: [Int], is_held: [Bool]) -> Bool {
+  nodes.size > 0
+    and is_held.size == @node_count()
+    and (every node in nodes {
+      0 <= node < is_held.size and not is_held[node] and @are_joined(nodes[0], node)
+    })
+    and every edge in @edges {
+      if edge.conductance > 0.0 and not is_held[edge.from] and not is_held[edge.to] {
+        nodes.has(edge.from) == nodes.has(edge.to)
+      }
     }
 }
 

@@ -105,9 +105,10 @@ pub fn solve(
     }
   }
 
-  // The lowest node of each piece that has no fixed value is grounded, and no other.
+  // The lowest node of each piece that has no fixed value is put at 0, and is listed as grounded.
   claim if succeeds and result is :converged(found) | :unconverged(found) {
     conditions.are_grounds(found.grounded, network, fixed)
+      and every node in found.grounded { found.values[node] == 0.0 }
   }
 
   claim (fails Invalid(_)) == not conditions.are_valid(network.node_count(), fixed, injected)
@@ -205,22 +206,48 @@ fn settle(
   grounded: [Int],
   options: Options,
 ) -> region.Settled {
+  require given.fixed.size == network.node_count()
+
+  claim keeps_held(result.values, given, grounded)
+
   var is_held = given.fixed.map(value => value is not none)
   for node in grounded { is_held[node] = true }
+  prove every node, value in given.fixed {
+    is_held[node] == (value is not none or grounded.has(node))
+  }
 
   var values = given.fixed.map(value => Wide(value else 0.0))
   var iterations: Size = 0, is_converged = true
   for found in take region.regions_of(network, is_held) {
+    invariant keeps_held(values, given, grounded)
+
     var free = found
+    spec nodes = free.nodes
+    prove every node in nodes { 0 <= node < is_held.size and not is_held[node] }
     held = free.border.map(node => values[node].rounded)
     injected = free.nodes.map(node => Wide.sum(given.injected[node]))
     settled = free.settle(held, injected, options)
-    for at, node in free.nodes { values[node] = settled.values[at] }
+    prove free.nodes == nodes
+    for at, node in free.nodes {
+      invariant keeps_held(values, given, grounded)
+
+      prove 0 <= node < is_held.size and not is_held[node]
+      prove given.fixed[node] is none and not grounded.has(node)
+      values[node] = settled.values[at]
+    }
+
     iterations += settled.iterations
     is_converged = is_converged and settled.is_converged
   }
 
   region.Settled { values, iterations, is_converged }
+}
+
+// Each fixed node has its value, and each grounded one has 0.
+spec fn keeps_held(values: [Wide], given: Conditions, grounded: [Int]) -> Bool {
+  values.size == given.fixed.size and every node, value in given.fixed {
+    if value is not none or grounded.has(node) { identical(values[node].rounded, value else 0.0) }
+  }
 }
 
 fn flow_along(edge: Edge, values: [Wide]) -> F64 {

@@ -2,7 +2,7 @@
 // by itself, so that a region with tiny flows is as accurate as one with huge ones.
 
 import math
-import ../network { Edge, Network }
+import ../network { Edge, Network, touches }
 import ./system { Error, System }
 import ./wide { Wide }
 
@@ -29,28 +29,86 @@ pub type Region {
 }
 
 pub fn regions_of(network: Network, is_held: [Bool]) -> List<Region> {
+  require is_held.size == network.node_count()
+
+  claim every found in result { found.is_cut_from(network, is_held) }
+  claim every node, flag in is_held {
+    flag or any found in result { found.nodes.has(node) }
+  }
+
   var regions = List<Region>(), numbers = List.filled(network.node_count(), 0)
-  for nodes in take network.pieces(is_held) {
-    for number, node in nodes { numbers[node] = number }
+  pieces = network.pieces(is_held)
+  spec all = pieces
+  for at, nodes in take pieces {
+    invariant regions.size == at and every done, found in regions { found.nodes == all[done] }
+    invariant every found in regions { found.is_cut_from(network, is_held) }
 
-    var edges = List<Edge>(), border = List<Int>()
-    for from, node in nodes {
-      for at in network.edges_at(node) {
-        conductance = network.edges[at].conductance
-        other = network.edges[at].other_end(node)
-        if is_held[other] {
-          edges.push(Edge { from, to: nodes.size + border.size, conductance })
-          border.push(other)
-        } else if from < numbers[other] {
-          edges.push(Edge { from, to: numbers[other], conductance })
-        }
-      }
-    }
-
-    regions.push(Region { nodes, border, edges })
+    regions.push(Region(network, nodes, is_held, edit numbers))
   }
 
   regions
+}
+
+// `numbers` is scratch space, with an item for each of the network's nodes.
+fn Region.new(
+  network: Network,
+  take nodes: List<Int>,
+  is_held: [Bool],
+  edit numbers: [Int],
+) -> Region {
+  proved require network.is_region(nodes, is_held)
+
+  claim result.nodes == old nodes and result.is_cut_from(network, is_held)
+
+  for number, node in nodes { numbers[node] = number }
+
+  var edges = List<Edge>(), border = List<Int>()
+  for from, node in nodes {
+    invariant is_border(border, network, nodes[0], is_held)
+    invariant border.size > 0
+      or every done in nodes[..from] { has_free_neighbors(network, done, is_held) }
+
+    for count, at in network.edges_at(node) {
+      invariant is_border(border, network, nodes[0], is_held)
+      invariant border.size > 0
+        or every done in nodes[..from] { has_free_neighbors(network, done, is_held) }
+      invariant border.size > 0 or every passed in network.edges_at(node)[..count] {
+        not is_held[network.edges[passed].other_end(node)]
+      }
+
+      conductance = network.edges[at].conductance
+      other = network.edges[at].other_end(node)
+      prove network.are_joined(node, other)
+      if is_held[other] {
+        edges.push(Edge { from, to: nodes.size + border.size, conductance })
+        border.push(other)
+      } else if from < numbers[other] {
+        edges.push(Edge { from, to: numbers[other], conductance })
+      }
+    }
+  }
+
+  Region { nodes, border, edges }
+}
+
+// Its own nodes are free and its border is held, and they're all joined. If it has no border, no
+// route leaves it.
+pub spec fn Region.is_cut_from(self, network: Network, is_held: [Bool]) -> Bool {
+  network.is_region(@nodes, is_held)
+    and is_border(@border, network, @nodes[0], is_held)
+    and (@border.size > 0 or network.is_closed(@nodes))
+}
+
+spec fn is_border(border: [Int], network: Network, inside: Int, is_held: [Bool]) -> Bool {
+  every node in border {
+    0 <= node < is_held.size and is_held[node] and network.are_joined(inside, node)
+  }
+}
+
+spec fn has_free_neighbors(network: Network, node: Int, is_held: [Bool]) -> Bool {
+  is_held.size == network.node_count() and every edge in network.edges {
+    if touches(edge, node) { not is_held[edge.other_end(node)] }
+  }
 }
 
 // `values` has one for each of the region's free nodes.
