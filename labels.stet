@@ -17,9 +17,38 @@ pub fn fill_labels<Label: Key + Copy + Owned>(
   known: [(Int, Label)],
   options: Options = Options {},
 ) -> Outcome<List<Guess<Label>?>> fails Invalid {
+  claim succeeds == every (node, label) in known {
+    0 <= node < network.node_count() and every pair in known { pair.0 != node or pair.1 == label }
+  }
+
+  // A known node keeps its label.
+  claim if succeeds and result is :converged(found) | :unconverged(found) {
+    found.size == network.node_count() and every (node, label) in known {
+      found[node] is some(guess) and guess.label == label and guess.confidence == 1.0
+    }
+  }
+
+  // A node's label is that of a known node that it has a route to, and it only goes without one if
+  // it has no such route.
+  claim if succeeds and result is :converged(found) | :unconverged(found) {
+    every node, maybe in found {
+      match maybe {
+        some(guess) => any (source, label) in known {
+          label == guess.label and network.are_joined(node, source)
+        }
+        none => every (source, _) in known { not network.are_joined(node, source) }
+      }
+    }
+  }
+
+  claim if succeeds and result is :converged(found) { are_chances(found) }
+
   // Labels are ranked in the order that they first appear.
   var ranks = Map<Label, Int>(), known_ranks = List<Int?>.filled(network.node_count(), none)
-  for (node, label) in known {
+  for at, (node, label) in known {
+    invariant every position, entry in ranks.entry_list() { entry.value == position }
+    invariant are_ranked(known[..at], known_ranks, ranks.keys())
+
     network.check_node(node)
     rank = ranks.get_or_insert(label, ranks.size)
     if known_ranks[node] is some(earlier) and earlier != rank { fail :conflict(node) }
@@ -38,26 +67,125 @@ pub fn fill_labels<Label: Key + Copy + Owned>(
 
 // Also returns whether every score converged.
 fn guess_ranks(network: Network, known: [Int?], options: Options) -> (List<Guess<Int>?>, Bool) {
+  require known.size == network.node_count()
+
+  claim are_founded(result.0, network, known)
+  claim every node, guess in result.0 { guess is not none or is_cut_off(node, network, known) }
+  claim if result.1 { are_chances(result.0) }
+
   var guesses = known.map(rank => rank.map(label => Guess { label, confidence: 1.0 }))
   var is_converged = true
-  for found in take region.regions_of(network, known.map(rank => rank is not none)) {
-    var free = found
-    border = free.border.map(node => known[node] else panic("only known nodes are held"))
-    nothing = List.filled(free.nodes.size, Wide(0.0))
-
-    // A label that isn't on the border has a score of 0 throughout the region.
-    for label in Set.of(border).keys().sorted() {
-      scores =
-        free.settle(border.map(rank => if rank == label { 1.0 } else { 0.0 }), nothing, options)
-      is_converged = is_converged and scores.is_converged
-      for at, node in free.nodes {
-        // A score can stray past 0 or 1 by its error, and a chance can't.
-        confidence = scores.values[at].rounded.clamp(0.0, 1.0)
-        if guesses[node] is some(best) and not (confidence > best.confidence) { continue }
-        guesses[node] = Guess { label, confidence }
+  regions = region.regions_of(network, known.map(rank => rank is not none))
+  spec all = regions
+  for at, found in take regions {
+    invariant are_founded(guesses, network, known) and (not is_converged or are_chances(guesses))
+    invariant every done in all[..at] {
+      every node in done.nodes {
+        guesses[node] is not none or is_cut_off(node, network, known)
       }
     }
+
+    has_converged = guess_in(found, network, known, options, edit guesses)
+    is_converged = is_converged and has_converged
   }
 
   (guesses, is_converged)
+}
+
+// Gives each of a region's nodes the label that scores highest there, and returns whether every
+// score converged.
+fn guess_in(
+  take free: region.Region,
+  network: Network,
+  known: [Int?],
+  options: Options,
+  edit guesses: [Guess<Int>?],
+) -> Bool {
+  proved require free.is_cut_from(network, known.map(rank => rank is not none))
+  proved require are_founded(guesses, network, known)
+
+  claim are_founded(guesses, network, known)
+  claim every node, guess in old guesses { guess is none or guesses[node] is not none }
+  claim every node in (old free).nodes {
+    guesses[node] is not none or is_cut_off(node, network, known)
+  }
+
+  claim if result and are_chances(old guesses) { are_chances(guesses) }
+
+  border = free.border.map(node => known[node] else panic("only known nodes are held"))
+  nothing = List.filled(free.nodes.size, Wide(0.0))
+  var is_converged = true
+
+  // A label that isn't on the border has a score of 0 throughout the region.
+  labels = Set.of(border).keys().sorted()
+  prove every label in labels { border.has(label) }
+  prove border.size == 0 or labels.has(border[0])
+  for count, label in labels {
+    invariant free.nodes == (old free).nodes and free.border == (old free).border
+    invariant are_founded(guesses, network, known)
+    invariant every node, guess in old guesses { guess is none or guesses[node] is not none }
+    invariant count == 0 or every node in free.nodes { guesses[node] is not none }
+    invariant if is_converged and are_chances(old guesses) { are_chances(guesses) }
+
+    scores =
+      free.settle(border.map(rank => if rank == label { 1.0 } else { 0.0 }), nothing, options)
+    is_converged = is_converged and scores.is_converged
+    prove every node in free.nodes {
+      0 <= node < known.size and known[node] is none and can_reach(node, label, network, known)
+    }
+
+    for at, node in free.nodes {
+      invariant are_founded(guesses, network, known)
+      invariant every other, guess in old guesses { guess is none or guesses[other] is not none }
+      invariant every done in free.nodes[..at] { guesses[done] is not none }
+      invariant if is_converged and are_chances(old guesses) { are_chances(guesses) }
+
+      // A score can stray past 0 or 1 by its error, and a chance can't.
+      confidence = scores.values[at].rounded.clamp(0.0, 1.0)
+      is_converged = is_converged and not confidence.is_nan()
+      if guesses[node] is some(best) and not (confidence > best.confidence) { continue }
+      guesses[node] = Guess { label, confidence }
+    }
+  }
+
+  is_converged
+}
+
+// Every confidence is from 0 to 1, so none is NaN.
+spec fn are_chances<Label: Owned>(guesses: [Guess<Label>?]) -> Bool {
+  every maybe in guesses {
+    if maybe is some(guess) { 0.0 <= guess.confidence <= 1.0 }
+  }
+}
+
+// The nodes that are known have their labels' positions in `labels`, and no others have any.
+spec fn are_ranked<Label: Exact>(known: [(Int, Label)], ranks: [Int?], labels: [Label]) -> Bool {
+  (every (node, label) in known {
+    0 <= node < ranks.size
+      and ranks[node] is some(rank)
+      and 0 <= rank < labels.size
+      and labels[rank] == label
+  })
+    and every node, rank in ranks {
+      rank is none or any pair in known { pair.0 == node }
+    }
+}
+
+// The known nodes have their own labels, and each other label could have spread from one of them.
+spec fn are_founded(guesses: [Guess<Int>?], network: Network, known: [Int?]) -> Bool {
+  guesses.size == known.size and every node, maybe in guesses {
+    match maybe {
+      some(guess) => can_reach(node, guess.label, network, known)
+        and (known[node] is none or (known[node] == guess.label and guess.confidence == 1.0))
+      none => known[node] is none
+    }
+  }
+}
+
+spec fn can_reach(node: Int, label: Int, network: Network, known: [Int?]) -> Bool {
+  any source, rank in known { rank == label and network.are_joined(node, source) }
+}
+
+spec fn is_cut_off(node: Int, network: Network, known: [Int?]) -> Bool {
+  every source, rank in known { rank is none or not network.are_joined(node, source) }
 }
