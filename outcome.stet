@@ -15,12 +15,16 @@ internal fn Outcome.of(take answer: T, is_converged: Bool) -> Outcome<T> {
 
 // Returns the answer if it converged.
 pub fn Outcome.or_fail(take self) -> T fails Unconverged {
+  claim if old self is :converged(answer) { succeeds and identical(result, answer) } else { fails }
+
   :converged(answer) = take self else fail Unconverged {}
   answer
 }
 
 // Returns the answer, even if it didn't converge.
 pub fn Outcome.best_effort(take self) -> T {
+  claim old self is :converged(answer) | :unconverged(answer) and identical(result, answer)
+
   match take self {
     :converged(answer) | :unconverged(answer) => answer
   }

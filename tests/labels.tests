@@ -1,5 +1,6 @@
 import random
 import resistors { Guess, Invalid, Network, Options, fill_labels }
+import ./exact { solve_exactly }
 import ./model { Model }
 import ./shapes { grid, network_of, random_edges }
 
@@ -62,4 +63,43 @@ test "each node gets the label that the model scores highest" {
     expect guess.confidence.is_near(scores[Int(guess.label)][node], 1e-9)
     expect scores.all(score => score[node] <= guess.confidence + 1e-9)
   }
+}
+
+// Returns whether a random network's labels converged, and if they did, expects the true ones.
+fn try_random(seed: Int, decades: F64, options: Options = Options {}) -> Bool {
+  var rng = random.new(seed), nodes = List.filled_by(12, node => node)
+  edges = random_edges(edit rng, 12, decades)
+  rng.shuffle(edit nodes)
+  known = nodes[..4].map(node => (node, Color.all[rng.below(3)]))
+  :converged(guesses) = fill_labels(network_of(12, edges), known, options) else return false
+
+  model = Model(12, edges)
+  cut_off = nodes.filter(node => not model.piece_of(node).any(other => nodes[..4].has(other)))
+  scores = Color.all.map(color => {
+    fixed = known.map(((node, label)) => (node, if label == color { 1.0 } else { 0.0 }))
+    solve_exactly(12, edges, fixed + cut_off.map(node => (node, 0.0)), []).values
+  })
+
+  for node, found in guesses {
+    expect (found is none) == cut_off.has(node)
+    guess = found else continue
+    expect guess.confidence.is_near(scores[Int(guess.label)][node], options.tolerance)
+    expect scores.all(score => score[node] <= guess.confidence + options.tolerance)
+  }
+
+  true
+}
+
+test "converged labels are the true ones, and up to 15 powers of ten they converge" (seed: u32) {
+  expect try_random(seed, 15.0)
+  for decades in [40.0, 100.0] { _ = try_random(seed, decades) }
+  _ = try_random(seed, 3.0, Options { max_iterations: seed % 8 })
+}
+
+test "one region that doesn't converge marks the result, wherever it comes" {
+  // Nodes 0 and 101 hang from the plate's known corners, and each is a region that needs no work.
+  plate = grid(10, (_, _) => 1.0).edges.map(edge => (edge.from + 1, edge.to + 1, 1.0))
+  network = network_of(102, plate + [(0, 1, 1.0), (100, 101, 1.0)])
+  options = Options { max_iterations: 1 }
+  expect fill_labels(network, [(1, 'a'), (100, 'b')], options) is :unconverged(_)
 }
