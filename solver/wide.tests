@@ -12,3 +12,7 @@ test "it agrees with exact integers that are too long for a float" (a: i32, b: i
 test "a sum keeps its first 32 digits, whatever cancels on the way" {
   expect Wide.sum([1e80, 1e40, 1.0, 1e-25, -1e80, -1e40]) == Wide { rounded: 1.0, rest: 1e-25 }
 }
+
+test "a product keeps the digits that a float would drop" {
+  expect Wide { rounded: 1.0, rest: 1e-25 }.times(-4.0) == Wide { rounded: -4.0, rest: -4e-25 }
+}

@@ -149,6 +149,18 @@ test "with few iterations or another tolerance, whatever is called converged is 
   for tolerance in [0.1, 1e-4, 1e-14] { expect problem.try_solving(Options { tolerance }) }
 }
 
+test "a small flow that's lost among huge ones at two nodes isn't passed over" {
+  injected = [
+    (1, 2.0.powi(200)),
+    (1, 2.0.powi(100)),
+    (1, each(1.0, 5.0, -1.0)),
+    (2, -(2.0.powi(200))),
+    (2, -(2.0.powi(100))),
+  ]
+  edges = [(0, 1, 1.0), (1, 2, 2.0.powi(200))]
+  _ = Problem { size: 3, edges, fixed: [(0, 0.0)], injected }.try_solving()
+}
+
 type Node = Int where 0 <= it < 5
 type Finite = F64 where it.is_finite()
 

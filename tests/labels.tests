@@ -103,3 +103,8 @@ test "one region that doesn't converge marks the result, wherever it comes" {
   options = Options { max_iterations: 1 }
   expect fill_labels(network, [(1, 'a'), (100, 'b')], options) is :unconverged(_)
 }
+
+test "scores whose flows overflow are marked unconverged" {
+  network = network_of(4, [(0, 1, 1.5e308), (0, 2, 1e308), (0, 3, 1e308)])
+  expect fill_labels(network, [(1, 'a'), (2, 'b'), (3, 'b')]) is :unconverged(_)
+}

@@ -43,6 +43,12 @@ test "too few iterations are marked unconverged" {
     is :unconverged(_)
 }
 
+test "an unconverged resistance is still an estimate" {
+  plate = grid(10, (_, _) => 1.0)
+  rough = resistance(plate, 0, 99, Options { max_iterations: 2 }).best_effort()
+  expect rough.is_near(ohms(plate, 0, 99), 0.5)
+}
+
 test "it's symmetric, and another route never raises it" {
   var rng = random.new(each(0..40))
   network = network_of(12, random_edges(edit rng, 12, 4.0))

@@ -89,3 +89,16 @@ test "a small injection isn't lost among huge ones that cancel" {
   solution = solve(network_of(2, [(1, 0, 0.5)]), [(0, 0.0)], injected).or_fail()
   expect solution.values == [0.0, 2.0] and solution.flows == [1.0]
 }
+
+test "the limit on iterations is for each region, over all its rounds, and they're added up" {
+  plate = grid(8, (from, to) => 10.0.powi(from * to % 13)).edges
+    .map(edge => (edge.from, edge.to, edge.conductance))
+  two_plates = plate + plate.map(((from, to, conductance)) => (from + 64, to + 64, conductance))
+  fixed = [(0, 1.0), (63, 0.0), (64, 1.0), (127, 0.0)]
+  options = Options { tolerance: 1e-25, max_iterations: each(1..60) }
+
+  one = solve(network_of(64, plate), fixed[..2], options: options).best_effort()
+  both = solve(network_of(128, two_plates), fixed, options: options).best_effort()
+  expect 0 < one.iterations <= options.max_iterations and both.iterations == 2 * one.iterations
+  expect both.values == one.values + one.values
+}
