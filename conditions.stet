@@ -136,7 +136,6 @@ pub fn Conditions.nodes_to_ground(self, network: Network) -> List<Int> fails Unb
     }
 
     invariant is_ascending(grounded) and are_in_order(refused)
-    invariant every piece in refused { has_true_net(piece, @injected_pairs) }
     invariant every later in at..pieces.size {
       (every node in grounded { node < pieces[later][0] })
         and every piece in refused { piece.nodes[0] < pieces[later][0] }

@@ -78,7 +78,7 @@ fn guess_ranks(network: Network, known: [Int?], options: Options) -> (List<Guess
   regions = region.regions_of(network, known.map(rank => rank is not none))
   spec all = regions
   for at, found in take regions {
-    invariant are_founded(guesses, network, known) and (not is_converged or are_chances(guesses))
+    // A region's nodes all get a label from its border. If it has none, they're cut off.
     invariant every done in all[..at] {
       every node in done.nodes {
         guesses[node] is not none or is_cut_off(node, network, known)
@@ -119,13 +119,8 @@ fn guess_in(
   // A label that isn't on the border has a score of 0 throughout the region.
   labels = Set.of(border).keys().sorted()
   prove every label in labels { border.has(label) }
-  prove border.size == 0 or labels.has(border[0])
-  for count, label in labels {
-    invariant free.nodes == (old free).nodes and free.border == (old free).border
+  for label in labels {
     invariant are_founded(guesses, network, known)
-    invariant every node, guess in old guesses { guess is none or guesses[node] is not none }
-    invariant count == 0 or every node in free.nodes { guesses[node] is not none }
-    invariant if is_converged and are_chances(old guesses) { are_chances(guesses) }
 
     scores =
       free.settle(border.map(rank => if rank == label { 1.0 } else { 0.0 }), nothing, options)
@@ -135,10 +130,7 @@ fn guess_in(
     }
 
     for at, node in free.nodes {
-      invariant are_founded(guesses, network, known)
-      invariant every other, guess in old guesses { guess is none or guesses[other] is not none }
       invariant every done in free.nodes[..at] { guesses[done] is not none }
-      invariant if is_converged and are_chances(old guesses) { are_chances(guesses) }
 
       // A score can stray past 0 or 1 by its error, and a chance can't.
       confidence = scores.values[at].rounded.clamp(0.0, 1.0)

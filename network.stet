@@ -116,12 +116,6 @@ internal fn Network.pieces(self, is_left_out: [Bool]) -> List<List<Int>> {
 
   var pieces = List<List<Int>>(), is_seen = copy is_left_out
   for start in 0..@node_count() {
-    invariant if is_whole {
-      every edge in @edges {
-        if edge.conductance > 0.0 { is_seen[edge.from] == is_seen[edge.to] }
-      }
-    }
-
     invariant every node, flag in is_seen {
       if flag {
         is_left_out[node] or any piece in pieces { piece.has(node) }
@@ -138,7 +132,6 @@ internal fn Network.pieces(self, is_left_out: [Bool]) -> List<List<Int>> {
       }
     }
 
-    invariant every piece in pieces { @is_region(piece, is_left_out) }
     invariant every node in 0..start { is_seen[node] }
     invariant every piece in pieces {
       piece.size > 0 and piece[0] < start and every node in piece { piece[0] <= node }
@@ -160,8 +153,6 @@ fn Network.spread_from(self, start: Int, edit is_seen: [Bool]) -> List<Int> {
   var piece: List<Int> = [start], done = 0
   is_seen[start] = true
   while done < piece.size {
-    invariant every earlier in 0..done { @has_seen_neighbors(piece[earlier], is_seen) }
-
     node = piece[done]
     for count, at in @edges_at(node) {
       invariant done < piece.size

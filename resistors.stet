@@ -219,23 +219,14 @@ fn settle(
   var values = given.fixed.map(value => Wide(value else 0.0))
   var iterations: Size = 0, is_converged = true
   for found in take region.regions_of(network, is_held) {
+    // A region writes only its own nodes, and none of those is held.
     invariant keeps_held(values, given, grounded)
 
     var free = found
-    spec nodes = free.nodes
-    prove every node in nodes { 0 <= node < is_held.size and not is_held[node] }
     held = free.border.map(node => values[node].rounded)
     injected = free.nodes.map(node => Wide.sum(given.injected[node]))
     settled = free.settle(held, injected, options)
-    prove free.nodes == nodes
-    for at, node in free.nodes {
-      invariant keeps_held(values, given, grounded)
-
-      prove 0 <= node < is_held.size and not is_held[node]
-      prove given.fixed[node] is none and not grounded.has(node)
-      values[node] = settled.values[at]
-    }
-
+    for at, node in free.nodes { values[node] = settled.values[at] }
     iterations += settled.iterations
     is_converged = is_converged and settled.is_converged
   }

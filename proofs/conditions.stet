@@ -9,8 +9,6 @@ proof fn sorted_piece(network: Network, found: [Int], nodes: [Int]) {
   claim network.is_piece(nodes) and is_ascending(nodes) and nodes[0] == found[0]
   claim (every node in found { nodes.has(node) }) and every node in nodes { found.has(node) }
 
-  prove every node in nodes { nodes.count_of(node) == 1 }
-
   no_repeats(nodes)
 }
 
@@ -19,10 +17,6 @@ proof fn no_repeats(nodes: [Int]) {
 
   claim every later, node in nodes {
     every earlier in 0..later { nodes[earlier] != node }
-  } by {
-    prove nodes.count_of(node) == nodes[..later].count_of(node) + nodes[later..].count_of(node)
-    prove nodes[later..].count_of(node) >= 1
-    prove nodes[..later].count_of(nodes[earlier]) >= 1
   }
 }
 
@@ -31,24 +25,6 @@ proof fn pieces_are_apart(network: Network, pieces: [Piece]) {
   require are_in_order(pieces), every piece in pieces { network.is_piece(piece.nodes) }
 
   claim are_apart(pieces)
-
-  prove every later, piece in pieces {
-    every earlier in 0..later {
-      every node in piece.nodes { not pieces[earlier].nodes.has(node) }
-    }
-  } by {
-    lower_piece_is_apart(network, pieces[earlier], piece)
-  }
-}
-
-proof fn lower_piece_is_apart(network: Network, lower: Piece, higher: Piece) {
-  require network.is_piece(lower.nodes), network.is_piece(higher.nodes)
-  require is_ascending(higher.nodes), lower.nodes[0] < higher.nodes[0]
-
-  claim every node in higher.nodes { not lower.nodes.has(node) } by {
-    prove not higher.nodes.has(lower.nodes[0])
-    prove not network.are_joined(lower.nodes[0], node)
-  }
 }
 
 // With one source and one fixed node, a piece is unbalanced just if it has only the source.

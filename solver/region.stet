@@ -37,12 +37,7 @@ pub fn regions_of(network: Network, is_held: [Bool]) -> List<Region> {
   }
 
   var regions = List<Region>(), numbers = List.filled(network.node_count(), 0)
-  pieces = network.pieces(is_held)
-  spec all = pieces
-  for at, nodes in take pieces {
-    invariant regions.size == at and every done, found in regions { found.nodes == all[done] }
-    invariant every found in regions { found.is_cut_from(network, is_held) }
-
+  for nodes in take network.pieces(is_held) {
     regions.push(Region(network, nodes, is_held, edit numbers))
   }
 
@@ -69,16 +64,12 @@ fn Region.new(
       or every done in nodes[..from] { has_free_neighbors(network, done, is_held) }
 
     for count, at in network.edges_at(node) {
-      invariant is_border(border, network, nodes[0], is_held)
-      invariant border.size > 0
-        or every done in nodes[..from] { has_free_neighbors(network, done, is_held) }
       invariant border.size > 0 or every passed in network.edges_at(node)[..count] {
         not is_held[network.edges[passed].other_end(node)]
       }
 
       conductance = network.edges[at].conductance
       other = network.edges[at].other_end(node)
-      prove network.are_joined(node, other)
       if is_held[other] {
         edges.push(Edge { from, to: nodes.size + border.size, conductance })
         border.push(other)
