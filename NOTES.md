@@ -6,7 +6,8 @@
   solution lists that node in `grounded`.
 - The spec doesn't say how exactly injections have to balance. As floats, 0.1 + 0.2 - 0.3 isn't 0,
   so a piece may be off by as much as rounding could explain: the number of its nonzero injections,
-  times 2^-52, times the sum of their sizes. What's left over shows in the residual.
+  times 2^-52, times the sum of their sizes. What's left over shows in the residual. So huge
+  injections that cancel can hide a small one: 1e40, 1 and -1e40 balance, with a residual of 1.
 
 ## Rules that always hold
 1. The values that I fixed come back unchanged, whether or not the result converged.
@@ -20,7 +21,8 @@
 
 ## Other rules
 - An edge with a conductance of 0, or from a node to itself, carries no flow and connects nothing.
-- Injections at one node add up. One at a fixed node is absorbed there, and changes nothing.
+- Injections at one node add up, and a small one isn't lost among large ones that cancel. One at a
+  fixed node is absorbed there, and changes nothing.
 - A node may be given the same fixed value or label twice.
 - If two labels' scores are exactly equal, the one that's listed first wins. Rounding may decide a
   tie that's only exact on paper.

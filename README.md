@@ -69,18 +69,59 @@ does each label.
 
 ## What's proved
 
-These hold for every call of `solve` that returns or fails:
-- Fixed values come back unchanged, converged or not.
+These hold for every call that returns or fails, converged or not, unless they say otherwise. A route
+is a chain of edges whose conductances aren't 0. Input is refused as `Invalid` exactly when it's
+invalid, by each of the three calls and by `Network`, and `or_fail()` takes only a converged answer.
+
+Of `solve`:
+- Fixed values come back unchanged.
 - At every node that isn't fixed, the injections and the returned flows add up to no more than the
-  residual in size, converged or not. The sum is `math.exact_sum`'s, which rounds once.
+  residual in size. An unconverged solution's residual may be infinite.
+- An edge with a conductance of 0, or from a node to itself, carries no flow.
+- `throughput` is half the sum of the sizes of the injections at nodes that aren't fixed, and of the
+  returned flows along edges that have just one fixed end.
+- `grounded` lists, in order, the lowest node of exactly the pieces that have no fixed value, and
+  each has the value 0.
 - Each piece in a refusal has exactly the nodes of one connected piece, none of them fixed, and its
   injections don't balance. Every node that isn't listed is in a piece that has a fixed node or does
-  balance. The test of whether a list of injections balances, which allows for rounding, is only tested.
-- Input is refused as `Invalid` exactly when it's invalid, and that goes for `Network` too.
+  balance.
+- A refusal's pieces and their nodes are in order, no node is listed twice, and each `net_injection`
+  is the sum of its piece's injections.
+- Injections balance if they're all 0, and never if the others all have one sign. If they go both
+  ways, they balance exactly when their sum is within the allowance that NOTES.md gives.
 
-Checked on every call: a solution is only marked converged if its values and flows are finite, and
-its residual is within the tolerance of its `throughput`.
+Of `resistance`:
+- If no route joins the two nodes, it's converged and infinite. Any other converged one is finite,
+  by the first check below.
+- From a node to itself, it's 0.
 
-Only tested, against a plain dense solver and known results: that the solver converges, that the
-values are accurate, that each flow is its edge's conductance times its drop, the `throughput`,
-resistances and labels. That no call panics or runs forever is only tested too.
+Of `fill_labels`:
+- A known node keeps its label, with a confidence of 1.
+- A node has a label exactly when it has a route to a known node, and it has a route to one that was
+  given that label.
+
+### Checked on every call
+The code tests these of its own answer, and it's proved that one which fails is marked unconverged.
+- A solution's values, flows, residual and throughput are finite, and its residual is within the
+  tolerance of its throughput.
+- Each flow is its edge's conductance times the drop in the returned values, to within rounding:
+  5 × 2^-52 of the larger value, and a few of the smallest floats for underflow. That says little of
+  a conductor so good that its ends round to the same value. Its flow still has to balance.
+- A label's confidence is a number from 0 to 1.
+
+### Where the proofs stop
+- Each sum above is `math.exact_sum`'s, which is trusted to round only once.
+- `fill_labels`, `or_fail` and `best_effort` are generic, and are proved for the types that this
+  project gives them. A program that relies on those claims for its own types has to prove them.
+- Nothing is proved of the solver's arithmetic. A solver that never converged would keep all of the
+  claims.
+
+### Only tested
+- That the solver converges, and keeps to `max_iterations`.
+- That converged values, flows, resistances and confidences are within the tolerance of the true ones,
+  and that a node's label is its likeliest. They're compared with a solver in exact arithmetic, on
+  drawn networks of up to 15 nodes, with numbers of either sign and pieces that have no fixed value.
+  Larger ones are compared with a plain dense solver, or with known results.
+- That an unconverged solution's flows match its values, where nothing has overflowed.
+- Which node or edge an `Invalid` names.
+- That no call panics or runs forever.
