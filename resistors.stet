@@ -189,7 +189,10 @@ pub fn resistance(
   }
 
   proof conditions.one_source_and_sink(from, to)
-  solved = solve(network, [(to, 0.0)], [(from, 1.0)], options) catch Unbalanced(_) {
+  solved = solve(network, [(to, 0.0)], [(from, 1.0)], options) catch Unbalanced(refusal) {
+    // The piece that's refused has one of the two nodes and not the other, so no route joins them.
+    prove refusal.pieces[0].nodes.has(from) and not refusal.pieces[0].nodes.has(to)
+    prove not network.are_joined(from, to)  // It's closed, like any piece.
     return :converged(F64.infinity())
   }
 
