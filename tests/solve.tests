@@ -102,3 +102,11 @@ test "the limit on iterations is for each region, over all its rounds, and they'
   expect 0 < one.iterations <= options.max_iterations and both.iterations == 2 * one.iterations
   expect both.values == one.values + one.values
 }
+
+test "whole numbers that are off by one are refused, however many there are" {
+  (size, amount) = each((2, 1e15), (1000, 1e10))
+  network = network_of(size, List.filled_by(size - 1, node => (node, node + 1, 1.0)))
+  injected = List.filled_by(size, node => (node, if node % 2 == 0 { amount } else { -amount }))
+  pieces = [Piece { nodes: List.filled_by(size, node => node), net_injection: 1.0 }]
+  expect solve(network, injected: injected + [(1, 1.0)]) fails Unbalanced { pieces }
+}
