@@ -184,6 +184,11 @@ fn is_balanced(flows: [F64]) -> Bool {
     result or math.exact_sum(flows) != 0.0
   }
 
+  // Not one unit goes missing from whole numbers, so long as a float can count them all.
+  claim if result and flows.any(flow => flow > 0.0) and are_countable(flows) {
+    math.exact_sum(flows) == 0.0
+  }
+
   (has_source, has_sink) = (flows.any(flow => flow > 0.0), flows.any(flow => flow < 0.0))
   if not (has_source and has_sink) { return has_source == has_sink }
 
@@ -273,4 +278,11 @@ spec fn cancel_out(flows: [F64]) -> Bool {
   net = math.exact_sum(flows)
   roundings = flows.map(flow => flow.abs() * 2.220446049250313e-16)
   net == 0.0 or net.abs() <= math.exact_sum(roundings) * F64(flows.count(flow => flow != 0.0))
+}
+
+// These are whole numbers whose sizes add up to less than 2^53.
+spec fn are_countable(flows: [F64]) -> Bool {
+  (every flow in flows { flow == flow.floor() })
+    and flows.size <= 1 << 48
+    and math.exact_sum(flows.map(flow => flow.abs())) < 9007199254740992.0
 }

@@ -1,3 +1,4 @@
+import random
 import ./network { Edge }
 
 // Its pieces are 0-4-2, 1-5 and 3.
@@ -58,6 +59,20 @@ test "taking out the float sum of what was put in balances, and missing a billio
 
   expect is_balanced(flows + [-total])
   expect sizes == 0.0 or not is_balanced(flows + [1e-9 * sizes - total])
+}
+
+type Surplus = Int where -3 <= it <= 3
+
+test "whole numbers that a float can count balance just when they do as Ints" (
+  seed: u32,
+  surplus: Surplus,
+) {
+  var rng = random.new(seed)
+  count = 1 + rng.below(200)
+  limit = (1 << (52 - rng.below(20))) / (count + 1)
+  amounts = List.filled_by(count, _ => rng.below(2 * limit) - limit)
+  flows = (amounts + [surplus - amounts.sum()]).map(amount => F64(amount))
+  expect is_balanced(flows) == (surplus == 0)
 }
 
 test "a node may be fixed twice only to one value" {
