@@ -6,7 +6,8 @@
   solution lists that node in `grounded`.
 - The spec doesn't say how exactly injections have to balance. As floats, 0.1 + 0.2 - 0.3 isn't 0,
   so a piece may be off by as much as rounding could explain: the number of its nonzero injections,
-  times 2^-52, times the sum of their sizes. What's left over shows in the residual. So huge
+  times 2^-52, times the sum of their sizes. What's left over shows in the residual. Whole numbers
+  whose sizes add up to less than 2^53 get no allowance, since floats add them exactly. Otherwise huge
   injections that cancel can hide a small one: 1e40, 1 and -1e40 balance, with a residual of 1.
 
 ## Rules that always hold

@@ -88,7 +88,8 @@ Of `solve`:
 - A refusal's pieces and their nodes are in order, no node is listed twice, and each `net_injection`
   is the sum of its piece's injections.
 - Injections balance if they're all 0, and never if the others all have one sign. If they go both
-  ways, they balance exactly when their sum is within the allowance that NOTES.md gives.
+  ways, they balance exactly when their sum is within the allowance that NOTES.md gives. For whole
+  numbers whose sizes add up to less than 2^53, the sum has to be 0.
 
 Of `resistance`:
 - If no route joins the two nodes, it's converged and infinite. Any other converged one is finite,

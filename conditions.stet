@@ -193,8 +193,14 @@ fn is_balanced(flows: [F64]) -> Bool {
   if not (has_source and has_sink) { return has_source == has_sink }
 
   net = math.exact_sum(flows).abs()
+  if net == 0.0 { return true }
+
+  // Floats hold and add whole numbers of this size exactly, so rounding explains nothing.
+  is_whole = flows.all(flow => flow == flow.floor())
+  if is_whole and math.exact_sum(flows.map(flow => flow.abs())) < F64(1 << 53) { return false }
+
   rounding = math.exact_sum(flows.map(flow => flow.abs() * F64.epsilon()))
-  net == 0.0 or net <= rounding * F64(flows.count(flow => flow != 0.0))
+  net <= rounding * F64(flows.count(flow => flow != 0.0))
 }
 
 // Every node exists, every number is finite, and no node is fixed to two values.
@@ -268,7 +274,8 @@ spec fn is_ground(network: Network, node: Int, fixed: [(Int, F64)]) -> Bool {
 }
 
 // Injections balance if they're all 0, or if they go both ways and their sum is no more than the
-// number that aren't 0, times 2^-52, times the sum of their sizes.
+// number that aren't 0, times 2^-52, times the sum of their sizes. Whole numbers that a float can
+// count have to add up to exactly 0.
 spec fn cancel_out(flows: [F64]) -> Bool {
   goes_in = any flow in flows { flow > 0.0 }
   goes_out = any flow in flows { flow < 0.0 }
@@ -276,6 +283,7 @@ spec fn cancel_out(flows: [F64]) -> Bool {
   if not goes_in or not goes_out or flows.size > 1 << 48 { return false }
 
   net = math.exact_sum(flows)
+  if are_countable(flows) { return net == 0.0 }
   roundings = flows.map(flow => flow.abs() * 2.220446049250313e-16)
   net == 0.0 or net.abs() <= math.exact_sum(roundings) * F64(flows.count(flow => flow != 0.0))
 }

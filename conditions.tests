@@ -49,6 +49,11 @@ test "the allowance for rounding ends where NOTES.md says, at any scale" {
   }
 }
 
+test "whole numbers get that allowance once a float's sum of them could be rounded" {
+  half = 2.0.powi(52)
+  expect not is_balanced([half, 1.0 - half]) and is_balanced([half + 1.0, -half])
+}
+
 test "taking out the float sum of what was put in balances, and missing a billionth doesn't" (
   amounts: List<i32>,
   exponent: i8,
