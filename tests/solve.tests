@@ -110,3 +110,9 @@ test "whole numbers that are off by one are refused, however many there are" {
   pieces = [Piece { nodes: List.filled_by(size, node => node), net_injection: 1.0 }]
   expect solve(network, injected: injected + [(1, 1.0)]) fails Unbalanced { pieces }
 }
+
+test "a dead end has its neighbor's value, though the injections only balance on paper" {
+  network = network_of(4, [(0, 1, each(1e-9, 1e-15)), (1, 2, 1.0), (2, 3, 1.0)])
+  solution = solve(network, injected: [(1, 0.1), (2, 0.2), (3, -0.3)]).or_fail()
+  expect are_near(solution.values, [0.0, 0.0, -0.1, -0.4], 1e-10)
+}
