@@ -141,6 +141,32 @@ test "injections that cancel at one node change nothing, however large they are"
   expect problem.try_solving()
 }
 
+// Nobody knows which injection was rounded, so there's a true answer for each one that's large
+// enough to have been. A node with a small injection, or none, can't be what took the difference.
+test "if injections balance only to within rounding, the values are those of some that do" (
+  seed: u32,
+) {
+  var rng = random.new(seed)
+  size = 3 + rng.below(6)
+  tree = List.filled_by(size - 1, at => (at + 1, rng.below(at + 1), 10.0.powi(7 - rng.below(15))))
+  edges = tree + random_edges(edit rng, size, 15.0).first_items(rng.below(4))
+  var injected = List.filled_by(4, _ => (rng.below(size), random_number(edit rng, 12.0)))
+  injected.push((rng.below(size), -injected.map(pair => pair.1).sum()))
+
+  found = solve(network_of(size, edges), injected: injected).or_fail().values
+  leftover = math.exact_sum(injected.map(pair => pair.1)).abs()
+  answers = injected.filter(pair => leftover <= 1e-14 * pair.1.abs()).map(((rounded, _)) => {
+    balanced = injected + injected.map(pair => (rounded, -pair.1))
+    solve_exactly(size, edges, [(0, 0.0)], balanced).values
+  })
+
+  error = 1e-10 * ((found.max() else 0.0) - (found.min() else 0.0))
+  for node, value in found {
+    expect answers.any(values => values[node] <= value + error)
+    expect answers.any(values => values[node] >= value - error)
+  }
+}
+
 test "with few iterations or another tolerance, whatever is called converged is within it" (
   seed: u32,
 ) {
