@@ -24,6 +24,8 @@
 - An edge with a conductance of 0, or from a node to itself, carries no flow and connects nothing.
 - Injections at one node add up, and a small one isn't lost among large ones that cancel. One at a
   fixed node is absorbed there, and changes nothing.
+- If a piece with no fixed value balances only to within rounding, what's left over is taken off its
+  largest injection, and shows in the residual.
 - A node may be given the same fixed value or label twice.
 - If two labels' scores are exactly equal, the one that's listed first wins. Rounding may decide a
   tie that's only exact on paper.

@@ -5,6 +5,7 @@ part proofs/conditions
 
 import math
 import ./network { Invalid, Network }
+import ./solver/wide { Wide }
 
 // Each list has an item for each node.
 pub type Conditions {
@@ -101,9 +102,16 @@ Unbalanced is Shown {
   }
 }
 
-// Returns the lowest node of each piece that has no fixed value. Such a piece's values could all be
-// shifted alike, so one of them has to be chosen.
-pub fn Conditions.nodes_to_ground(self, network: Network) -> List<Int> fails Unbalanced {
+// What gives the pieces that have no fixed value exactly one answer.
+pub data Grounding {
+  // The lowest node of each. Its values could all be shifted alike, so one has to be chosen.
+  nodes: List<Int>,
+  // For each that balances only to within rounding, a node and the net injection to give it
+  // instead.
+  corrections: List<(Int, Wide)>,
+}
+
+pub fn Conditions.grounding(self, network: Network) -> Grounding fails Unbalanced {
   require @fixed.size == network.node_count(), @injected.size == network.node_count()
 
   claim if fails Unbalanced(refusal) {
@@ -123,9 +131,9 @@ pub fn Conditions.nodes_to_ground(self, network: Network) -> List<Int> fails Unb
       and every piece in refusal.pieces { has_true_net(piece, @injected_pairs) }
   }
 
-  claim if succeeds { are_grounds(result, network, @fixed_pairs) }
+  claim if succeeds { are_grounds(result.nodes, network, @fixed_pairs) }
 
-  var grounded = List<Int>(), refused = List<Piece>()
+  var grounded = List<Int>(), corrections = List<(Int, Wide)>(), refused = List<Piece>()
   pieces = network.pieces(List.filled(network.node_count(), false))
   for at, found in pieces {
     invariant every done in pieces[..at] {
@@ -158,6 +166,7 @@ pub fn Conditions.nodes_to_ground(self, network: Network) -> List<Int> fails Unb
     prove identical(flows, nodes.flat_map(node => injected_at(@injected_pairs, node)))
     if is_balanced(flows) {
       grounded.push(nodes[0])
+      if math.exact_sum(flows) != 0.0 { corrections.push(@correction(nodes)) }
     } else {
       refused.push(Piece { nodes, net_injection: math.exact_sum(flows) })
     }
@@ -165,7 +174,17 @@ pub fn Conditions.nodes_to_ground(self, network: Network) -> List<Int> fails Unb
 
   proof pieces_are_apart(network, refused)
   if not refused.is_empty() { fail Unbalanced { pieces: refused } }
-  grounded
+  Grounding { nodes: grounded, corrections }
+}
+
+// Has the node with a piece's largest injection take out exactly what its other nodes put in. What
+// rounding left over would otherwise drain into the grounded node, and on its way there it could
+// cause a large drop along a weak edge.
+fn Conditions.correction(self, nodes: [Int]) -> (Int, Wide) {
+  largest = nodes.max_by(node => @injected[node].map(flow => flow.abs()).max() else 0.0)
+    else panic("a piece has a node")
+  others = nodes.filter(node => node != largest).flat_map(node => @injected[node])
+  (largest, Wide.sum(others.map(flow => -flow)))
 }
 
 // Whether flows add up to 0, apart from the rounding that a caller's own sum of them could have.

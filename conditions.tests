@@ -8,7 +8,7 @@ fn three_pieces() -> Network {
 
 fn grounded(fixed: [(Int, F64)], injected: [(Int, F64)]) -> List<Int> {
   network = three_pieces()
-  Conditions(network, fixed, injected).nodes_to_ground(network)
+  Conditions(network, fixed, injected).grounding(network).nodes
 }
 
 test "a piece with no fixed value is grounded at its lowest node" {

@@ -29,6 +29,7 @@ pub type Options = region.Options
 pub type Tolerance = region.Tolerance
 
 type Conditions = conditions.Conditions
+type Grounding = conditions.Grounding
 
 pub data Solution {
   // One for each node.
@@ -134,8 +135,8 @@ pub fn solve(
   }
 
   given = Conditions(network, fixed, injected)
-  grounded = given.nodes_to_ground(network)
-  settled = settle(network, given, grounded, options)
+  grounding = given.grounding(network)
+  settled = settle(network, given, grounding, options)
 
   values = List.filled_by(
     network.node_count(),
@@ -157,7 +158,7 @@ pub fn solve(
     flows,
     residual,
     throughput,
-    grounded,
+    grounded: grounding.nodes,
     iterations: settled.iterations,
   }
 
@@ -206,28 +207,31 @@ pub fn resistance(
 fn settle(
   network: Network,
   given: Conditions,
-  grounded: [Int],
+  grounding: Grounding,
   options: Options,
 ) -> region.Settled {
   require given.fixed.size == network.node_count()
 
-  claim keeps_held(result.values, given, grounded)
+  claim keeps_held(result.values, given, grounding.nodes)
 
   var is_held = given.fixed.map(value => value is not none)
-  for node in grounded { is_held[node] = true }
+  for node in grounding.nodes { is_held[node] = true }
   prove every node, value in given.fixed {
-    is_held[node] == (value is not none or grounded.has(node))
+    is_held[node] == (value is not none or grounding.nodes.has(node))
   }
+
+  var net_injected = given.injected.map(flows => Wide.sum(flows))
+  for (node, flow) in grounding.corrections { net_injected[node] = flow }
 
   var values = given.fixed.map(value => Wide(value else 0.0))
   var iterations: Size = 0, is_converged = true
   for found in take region.regions_of(network, is_held) {
     // A region writes only its own nodes, and none of those is held.
-    invariant keeps_held(values, given, grounded)
+    invariant keeps_held(values, given, grounding.nodes)
 
     var free = found
     held = free.border.map(node => values[node].rounded)
-    injected = free.nodes.map(node => Wide.sum(given.injected[node]))
+    injected = free.nodes.map(node => net_injected[node])
     settled = free.settle(held, injected, options)
     for at, node in free.nodes { values[node] = settled.values[at] }
     iterations += settled.iterations
