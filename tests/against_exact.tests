@@ -187,6 +187,28 @@ test "a small flow that's lost among huge ones at two nodes isn't passed over" {
   _ = Problem { size: 3, edges, fixed: [(0, 0.0)], injected }.try_solving()
 }
 
+test "a loose tolerance is a fraction of the true flow, and not of a first guess's larger one" {
+  edges = [(0, 2, 1.5), (2, 3, 1e-3), (3, 1, 1e3)]
+  problem = Problem { size: 4, edges, fixed: [(0, 0.0), (1, 1.0)], injected: [(2, 0.6)] }
+  expect problem.try_solving(Options { tolerance: 0.9 })
+}
+
+test "a value that would overflow is unconverged, though the flow that causes it is negligible" {
+  edges = [(0, 1, 5e-324), (1, 2, 1.0)]
+  injected = [(1, 1.0), (1, -1e150), (2, 1e150)]
+  expect not Problem { size: 3, edges, fixed: [(0, 0.0)], injected }.try_solving()
+}
+
+test "with fixed values far from 0, whatever is called converged has the true values and flows" (
+  seed: u32,
+) {
+  for offset in [1e3, -1e9, 1e15] {
+    var problem = random_problem(seed, 15.0)
+    for edit pair in problem.fixed { pair.1 += offset }
+    _ = problem.try_solving()
+  }
+}
+
 type Node = Int where 0 <= it < 5
 type Finite = F64 where it.is_finite()
 
