@@ -49,13 +49,17 @@ off, or not finite.
 
 `Options { tolerance: 1e-10, max_iterations: 1000 }` are the defaults. To converge, the imbalances
 have to be within the tolerance of the flow that passes through, and the values' estimated errors
-within the tolerance of their range. Conductances that differ by more than about 15 powers of ten
-may not converge, and nor will flows that overflow or underflow a float.
+within the tolerance of their range. These may not converge:
+- Conductances that differ by more than about 15 powers of ten, as a narrow Gaussian kernel's do.
+- Values so far from 0 that the drop along a good conductor is under about 1e-22 of them. Subtract
+  the common part from the fixed values first.
+- Flows that overflow or underflow a float.
 
 `solve` fails with `Unbalanced` if a connected piece has no fixed value and its injections don't add
 up to 0. That lists each such piece's nodes. If they do add up to 0, the piece's lowest node gets the
 value 0, and is listed in the solution's `grounded`. An unknown node, a negative conductance, a
-number that isn't finite, or two values or labels for one node fails with `Invalid`.
+number that isn't finite, or two values or labels for one node fails with `Invalid`. A negative
+count of nodes or iterations, or a tolerance that isn't between 0 and 1, breaks its type and panics.
 
 ## How it works
 
@@ -65,7 +69,7 @@ the flow in a very good conductor is right even if its ends round to the same va
 
 With a million nodes, on one core, test/large.stet took 0.5 s for a chain, 6 s for a square grid and
 21 s for three million random edges, in at most 1.1 GB. Each resistance takes one such solve, and so
-does each label.
+does each label, so the time for labels is their number times the network's size.
 
 ## What's proved
 
@@ -104,7 +108,8 @@ Of `fill_labels`:
 ### Checked on every call
 The code tests these of its own answer, and it's proved that one which fails is marked unconverged.
 - A solution's values, flows, residual and throughput are finite, and its residual is within the
-  tolerance of its throughput.
+  tolerance of its throughput. That's the whole network's, and it counts injections that cancel at one
+  node, so this says little of a part whose flows are much smaller than the rest.
 - Each flow is its edge's conductance times the drop in the returned values, to within rounding:
   5 × 2^-52 of the larger value, and a few of the smallest floats for underflow. That says little of
   a conductor so good that its ends round to the same value. Its flow still has to balance.
@@ -112,8 +117,8 @@ The code tests these of its own answer, and it's proved that one which fails is 
 
 ### Where the proofs stop
 - Each sum above is `math.exact_sum`'s, which is trusted to round only once.
-- `fill_labels`, `or_fail` and `best_effort` are generic, and are proved for the types that this
-  project gives them. A program that relies on those claims for its own types has to prove them.
+- `fill_labels`, `or_fail` and `best_effort` are generic, and are proved only for `Int`.
+  A program that relies on those claims for its own types has to prove them.
 - Nothing is proved of the solver's arithmetic. A solver that never converged would keep all of the
   claims.
 
@@ -123,6 +128,7 @@ The code tests these of its own answer, and it's proved that one which fails is 
   and that a node's label is its likeliest. They're compared with a solver in exact arithmetic, on
   drawn networks of up to 15 nodes, with numbers of either sign and pieces that have no fixed value.
   Larger ones are compared with a plain dense solver, or with known results.
+- That where injections balance only to within rounding, the values are those of some that do.
 - That an unconverged solution's flows match its values, where nothing has overflowed.
 - Which node or edge an `Invalid` names.
 - That no call panics or runs forever.
