@@ -167,6 +167,35 @@ test "if injections balance only to within rounding, the values are those of som
   }
 }
 
+test "in each piece, what rounding leaves over comes off that piece's largest injection" (
+  seed: u32,
+) {
+  // The pieces' nodes are dealt out in turn, so node n is the lowest of piece n.
+  var rng = random.new(seed)
+  count = 2 + rng.below(3)
+  var edges = List<(Int, Int, F64)>(), injected = List<(Int, F64)>()
+  var taken_off = List<(Int, F64)>()
+  for lowest in 0..count {
+    nodes = List.filled_by(4, at => lowest + at * count)
+    for at in 1..4 {
+      edges.push((nodes[at], nodes[rng.below(at)], 10.0.powi(-rng.below(16))))
+    }
+
+    // Two inflows and their float sum, which is the largest and is usually rounded.
+    var shuffled = copy nodes
+    rng.shuffle(edit shuffled)
+    (a, b) = (0.1 + rng.float(), 10.0.powi(-rng.below(12)) * (0.1 + rng.float()))
+    injected.extend([(shuffled[0], a), (shuffled[1], b), (shuffled[2], -(a + b))])
+    taken_off.push((shuffled[2], -math.exact_sum([a, b, -(a + b)])))
+  }
+
+  solution = solve(network_of(4 * count, edges), injected: injected).or_fail()
+  grounded = List.filled_by(count, node => node)
+  problem = Problem { size: 4 * count, edges, fixed: [], injected: injected + taken_off }
+  exact = solve_exactly(problem.size, edges, grounded.map(node => (node, 0.0)), problem.injected)
+  problem.expect_accurate(solution, exact, grounded, 1e-10)
+}
+
 test "with few iterations or another tolerance, whatever is called converged is within it" (
   seed: u32,
 ) {

@@ -116,3 +116,11 @@ test "a dead end has its neighbor's value, though the injections only balance on
   solution = solve(network, injected: [(1, 0.1), (2, 0.2), (3, -0.3)]).or_fail()
   expect are_near(solution.values, [0.0, 0.0, -0.1, -0.4], 1e-10)
 }
+
+test "each piece that only balances on paper has its own leftover taken off" {
+  edges = [(0, 1, 1e-15), (1, 2, 1.0), (2, 3, 1.0), (4, 5, 1e-15), (5, 6, 1.0), (6, 7, 1.0)]
+  injected = [(1, 0.1), (5, 0.1), (2, 0.2), (6, 0.2), (3, -0.3), (7, -0.3)]
+  solution = solve(network_of(8, edges), injected: injected).or_fail()
+  expect are_near(solution.values, [0.0, 0.0, -0.1, -0.4, 0.0, 0.0, -0.1, -0.4])
+  expect solution.grounded == [0, 4]
+}
