@@ -11,7 +11,8 @@ pub data Guess<Label: Owned> {
 }
 
 // Returns the likeliest label for each node, or none for a node that has no route to a known one.
-// `known` pairs a node with its label, which it keeps.
+// `known` pairs a node with its label, which it keeps. Labels whose scores are within the tolerance
+// of the highest are tied, and the one that first appears in `known` wins.
 pub fn fill_labels<Label: Key + Copy + Owned>(
   network: Network,
   known: [(Int, Label)],
@@ -92,8 +93,8 @@ fn guess_ranks(network: Network, known: [Int?], options: Options) -> (List<Guess
   (guesses, is_converged)
 }
 
-// Gives each of a region's nodes the label that scores highest there, and returns whether every
-// score converged.
+// Gives each of a region's nodes the label that wins there, and returns whether every score
+// converged.
 fn guess_in(
   take free: region.Region,
   network: Network,
@@ -116,31 +117,35 @@ fn guess_in(
   nothing = List.filled(free.nodes.size, Wide(0.0))
   var is_converged = true
 
-  // A label that isn't on the border has a score of 0 throughout the region.
+  // A walk from the region can meet just the labels on its border first, so no other may win.
   labels = Set.of(border).keys().sorted()
   prove every label in labels { border.has(label) }
-  for label in labels {
-    invariant are_founded(guesses, network, known)
-
+  var leads = List<Lead>()
+  for label in reverse labels {
     scores =
       free.settle(border.map(rank => if rank == label { 1.0 } else { 0.0 }), nothing, options)
     is_converged = is_converged and scores.is_converged
-    prove every node in free.nodes {
-      0 <= node < known.size and known[node] is none and can_reach(node, label, network, known)
-    }
-
-    for at, node in free.nodes {
-      invariant every done in free.nodes[..at] { guesses[done] is not none }
-
-      // A score can stray past 0 or 1 by its error, and a chance can't.
-      confidence = scores.values[at].rounded.clamp(0.0, 1.0)
-      is_converged = is_converged and not confidence.is_nan()
-      if guesses[node] is some(best) and not (confidence > best.confidence) { continue }
-      guesses[node] = Guess { label, confidence }
+    for at in 0..free.nodes.size {
+      score = as_chance(scores.values[at])
+      is_converged = is_converged and not score.rounded.is_nan()
+      if at < leads.size {
+        leads[at].enter(label, score, options.tolerance)
+      } else {
+        leads.push(Lead(label, score))
+      }
     }
   }
 
+  for at, lead in leads {
+    guesses[free.nodes[at]] = Guess { label: lead.rank, confidence: lead.score.rounded }
+  }
+
   is_converged
+}
+
+// A score can stray past 0 or 1 by its error, and a chance can't.
+fn as_chance(score: Wide) -> Wide {
+  if 0.0 <= score.rounded <= 1.0 { score } else { Wide(score.rounded.clamp(0.0, 1.0)) }
 }
 
 // Every confidence is from 0 to 1, so none is NaN.

@@ -13,6 +13,7 @@ part labels
 
 import ./audit
 import ./conditions
+import ./lead { Lead }
 import ./network
 import ./outcome
 import ./solver/region

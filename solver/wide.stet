@@ -40,3 +40,8 @@ pub fn Wide.times(self, factor: F64) -> Wide {
   product = @rounded * factor
   sum_of(product, @rounded.mul_add(factor, -product) + @rest * factor)
 }
+
+// This is false if either is NaN.
+pub fn Wide.exceeds(self, other: Wide) -> Bool {
+  @rounded > other.rounded or (@rounded == other.rounded and @rest > other.rest)
+}
