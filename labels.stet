@@ -93,6 +93,11 @@ fn guess_ranks(network: Network, known: [Int?], options: Options) -> (List<Guess
   (guesses, is_converged)
 }
 
+// Scores that are equal on paper are only found to be tied if their errors add up to less than the
+// tolerance. Converging leaves each an estimated quarter of it, but that estimate has been seen to
+// be several times too low.
+const score_sharpness = 16.0
+
 // Gives each of a region's nodes the label that wins there, and returns whether every score
 // converged.
 fn guess_in(
@@ -122,8 +127,8 @@ fn guess_in(
   prove every label in labels { border.has(label) }
   var leads = List<Lead>()
   for label in reverse labels {
-    scores =
-      free.settle(border.map(rank => if rank == label { 1.0 } else { 0.0 }), nothing, options)
+    held = border.map(rank => if rank == label { 1.0 } else { 0.0 })
+    scores = free.settle(held, nothing, options, score_sharpness)
     is_converged = is_converged and scores.is_converged
     for at in 0..free.nodes.size {
       score = as_chance(scores.values[at])

@@ -12,7 +12,8 @@ pub data Options {
   // The error that's allowed, as a fraction of the flow through the network and of its range of
   // values. Labels whose chances differ by no more than this are tied.
   tolerance: Tolerance = 1e-10,
-  // The most iterations to spend on any one region, for any one label.
+  // The most iterations to spend on any one region, for any one label. A label's scores that
+  // converge within them may get as many again, to tell its ties from its leads.
   max_iterations: Size = 1000,
 }
 
@@ -110,8 +111,15 @@ pub data Settled { values: List<Wide>, iterations: Size, is_converged: Bool }
 const max_rounds = 12
 
 // Finds the free nodes' values, given the border's and the flow that's injected at each free node.
-// Each round measures the imbalances in Wide numbers, and solves for a correction in plain floats.
-pub fn Region.settle(edit self, held: [F64], injected: [Wide], options: Options) -> Settled {
+// Once they've converged, it tries to get their errors `sharpness` times smaller than that takes,
+// which never changes whether they count as converged.
+pub fn Region.settle(
+  edit self,
+  held: [F64],
+  injected: [Wide],
+  options: Options,
+  sharpness: F64 = 1.0,
+) -> Settled {
   require held.size == @border.size, held.size > 0, injected.size == @nodes.size
 
   guess = held[@strongest_tie()]
@@ -124,7 +132,33 @@ pub fn Region.settle(edit self, held: [F64], injected: [Wide], options: Options)
   system = @system else panic("the system was just built")
 
   for value in held { values.push(Wide(value)) }
-  var iterations: Size = 0, is_converged = false
+  first = @refine(system, edit values, injected, options, 1.0)
+  var iterations = first.iterations
+  if first.is_converged and first.error_share * sharpness > 1.0 {
+    var sharper = copy values
+    second = @refine(system, edit sharper, injected, options, sharpness)
+    if second.is_converged and second.error_share < first.error_share { values = sharper }
+    iterations += second.iterations
+  }
+
+  values.truncate(@nodes.size)
+  Settled { values, iterations, is_converged: first.is_converged }
+}
+
+// `error_share` is the values' estimated error, as a fraction of the most that's allowed.
+type Refined { iterations: Size, is_converged: Bool, error_share: F64 }
+
+// Each round measures the imbalances in Wide numbers, and solves for a correction in plain floats.
+// `values` has the free nodes' and then the border's.
+fn Region.refine(
+  self,
+  system: System,
+  edit values: [Wide],
+  injected: [Wide],
+  options: Options,
+  sharpness: F64,
+) -> Refined {
+  var iterations: Size = 0, is_converged = false, error_share = F64.infinity()
   for round in 0..=max_rounds {
     balance = @balance(values, injected)
     error = Error.of(balance.imbalances, system.estimate(balance.imbalances))
@@ -134,13 +168,17 @@ pub fn Region.settle(edit self, held: [F64], injected: [Wide], options: Options)
       options.tolerance / 4.0
     )
 
-    if not (error.is_finite() and goal.is_finite()) { break }
-    is_converged = error.is_within(goal) and balance.doubt(system) <= goal.value
+    is_finite = error.is_finite() and goal.is_finite()
+    is_converged = is_finite and error.is_within(goal) and balance.doubt(system) <= goal.value
+    if not is_finite { break }
+
+    error_share = error.value / goal.value
+    aim = Error { ..goal, value: goal.value / sharpness }
     is_spent = iterations > 0 and iterations == options.max_iterations
-    if is_converged or is_spent or round == max_rounds { break }
+    if (is_converged and error.is_within(aim)) or is_spent or round == max_rounds { break }
 
     correction =
-      system.solve(balance.imbalances, goal.times(0.5), options.max_iterations - iterations)
+      system.solve(balance.imbalances, aim.times(0.5), options.max_iterations - iterations)
     for node in 0..@nodes.size {
       values[node] = values[node].plus(Wide(correction.values[node]))
     }
@@ -148,8 +186,7 @@ pub fn Region.settle(edit self, held: [F64], injected: [Wide], options: Options)
     iterations += correction.iterations
   }
 
-  values.truncate(@nodes.size)
-  Settled { values, iterations, is_converged }
+  Refined { iterations, is_converged, error_share }
 }
 
 // The position in `border` of the edge out of the region that has the most conductance.
