@@ -126,22 +126,39 @@ fn guess_in(
   labels = Set.of(border).keys().sorted()
   prove every label in labels { border.has(label) }
   var leads = List<Lead>()
-  for label in reverse labels {
+  for turn, label in reverse labels {
+    invariant leads.size == if turn == labels.size { 0 } else { free.nodes.size }
+    invariant every lead in leads { has_only(lead, labels[turn..], is_converged) }
+
     held = border.map(rank => if rank == label { 1.0 } else { 0.0 })
     scores = free.settle(held, nothing, options, score_sharpness)
     is_converged = is_converged and scores.is_converged
     for at in 0..free.nodes.size {
+      invariant leads.size == if turn == labels.size - 1 { at } else { free.nodes.size }
+      invariant every other, lead in leads {
+        has_only(lead, labels[(if other < at { turn } else { turn + 1 })..], is_converged)
+      }
+
       score = as_chance(scores.values[at])
       is_converged = is_converged and not score.rounded.is_nan()
       if at < leads.size {
-        leads[at].enter(label, score, options.tolerance)
+        leads[at].enter(label, score)
       } else {
-        leads.push(Lead(label, score))
+        leads.push(Lead(label, score, options.tolerance))
       }
     }
   }
 
+  prove every node in free.nodes {
+    0 <= node < known.size
+      and known[node] is none
+      and every label in labels { can_reach(node, label, network, known) }
+  }
+
   for at, lead in leads {
+    invariant are_founded(guesses, network, known)
+    invariant every done in free.nodes[..at] { guesses[done] is not none }
+
     guesses[free.nodes[at]] = Guess { label: lead.rank, confidence: lead.score.rounded }
   }
 
@@ -151,6 +168,13 @@ fn guess_in(
 // A score can stray past 0 or 1 by its error, and a chance can't.
 fn as_chance(score: Wide) -> Wide {
   if 0.0 <= score.rounded <= 1.0 { score } else { Wide(score.rounded.clamp(0.0, 1.0)) }
+}
+
+// No other labels have been entered, and if the scores converged, each is from 0 to 1.
+spec fn has_only(lead: Lead, labels: [Int], is_converged: Bool) -> Bool {
+  every (label, score) in lead.entries {
+    labels.has(label) and (not is_converged or 0.0 <= score.rounded <= 1.0)
+  }
 }
 
 // Every confidence is from 0 to 1, so none is NaN.

@@ -14,15 +14,44 @@ pub type Lead {
   pub readonly score: Wide,
   // This is NaN until a score is a number.
   highest: Wide,
+  tolerance: Tolerance,
+  // Each label that's been entered, and its score.
+  pub readonly entries: ProofOnly<List<(Int, Wide)>>,
+}
+  // The winner has its own score.
+  claim any (rank, score) in @entries { rank == @rank and identical(score, @score) }
+
+  // `highest` is the highest of the scores that are numbers.
+  claim any (_, score) in @entries { identical(score, @highest) }
+  claim every (_, score) in @entries {
+    score.rounded.is_nan() or (score.rounded <= @highest.rounded and not score.exceeds(@highest))
+  }
+
+  // The winner is tied for the lead, and no label that's listed before it is.
+  claim identical(@score, @highest) or is_close(@score, @highest, @tolerance)
+  claim every (rank, score) in @entries {
+    if rank < @rank { not is_close(score, @highest, @tolerance) }
+  }
+
+spec fn is_close(score: Wide, highest: Wide, tolerance: F64) -> Bool {
+  highest.minus(score).rounded <= tolerance
 }
 
-pub fn Lead.new(rank: Int, score: Wide) -> Lead { Lead { rank, score, highest: score } }
+pub fn Lead.new(rank: Int, score: Wide, tolerance: Tolerance) -> Lead {
+  claim identical(result.entries, [(rank, score)]) and result.tolerance == tolerance
 
-// The label has to be listed before all that were entered so far.
-pub fn Lead.enter(edit self, rank: Int, score: Wide, tolerance: Tolerance) {
+  Lead { rank, score, highest: score, tolerance, entries: proof_only([(rank, score)]) }
+}
+
+pub fn Lead.enter(edit self, rank: Int, score: Wide) {
+  proved require every entry in @entries { rank < entry.0 }
+
+  claim identical(@entries, old @entries + [(rank, score)]) and @tolerance == old @tolerance
+
+  @entries = proof_only(@entries + [(rank, score)])
   if @highest.rounded.is_nan() or score.exceeds(@highest) {
     (@rank, @score, @highest) = (rank, score, score)
-  } else if @highest.minus(score).rounded <= tolerance {
+  } else if @highest.minus(score).rounded <= @tolerance {
     (@rank, @score) = (rank, score)
   }
 }

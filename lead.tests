@@ -1,6 +1,6 @@
 fn winner(scores: [F64], tolerance: Tolerance) -> Int {
-  var lead = Lead(scores.size - 1, Wide(scores[scores.size - 1]))
-  for rank in reverse 0..scores.size - 1 { lead.enter(rank, Wide(scores[rank]), tolerance) }
+  var lead = Lead(scores.size - 1, Wide(scores[scores.size - 1]), tolerance)
+  for rank in reverse 0..scores.size - 1 { lead.enter(rank, Wide(scores[rank])) }
   expect lead.score.rounded.bits() == scores[lead.rank].bits()
   lead.rank
 }
@@ -31,13 +31,13 @@ test "digits beyond a float's count, toward a tie or a lead" {
   (low, high) = (halfway.minus(Wide(1e-25)), halfway.plus(Wide(1e-25)))
   expect low.rounded < high.rounded
 
-  var lead = Lead(1, high)
-  lead.enter(0, low, 1e-20)
+  var lead = Lead(1, high, 1e-20)
+  lead.enter(0, low)
   expect lead.rank == 0
 
   // These all round to one float.
-  lead = Lead(2, Wide(0.5))
-  lead.enter(1, Wide(0.5).plus(Wide(1e-18)), 1e-20)
-  lead.enter(0, Wide(0.5), 1e-20)
+  lead = Lead(2, Wide(0.5), 1e-20)
+  lead.enter(1, Wide(0.5).plus(Wide(1e-18)))
+  lead.enter(0, Wide(0.5))
   expect lead.rank == 1
 }
