@@ -61,6 +61,10 @@ value 0, and is listed in the solution's `grounded`. An unknown node, a negative
 number that isn't finite, or two values or labels for one node fails with `Invalid`. A negative
 count of nodes or iterations, or a tolerance that isn't between 0 and 1, breaks its type and panics.
 
+Injections only have to add up to 0 to within an allowance for rounding, which NOTES.md gives and you
+can't set. It can hide a real imbalance, which then shows in the residual. Along a path of three nodes,
+1e40, 1 and -1e40 are accepted, and converge with a residual of 1.
+
 ## How it works
 
 Parallel links, links in series and dead ends are removed exactly. What's left is solved by conjugate

@@ -124,3 +124,9 @@ test "each piece that only balances on paper has its own leftover taken off" {
   expect are_near(solution.values, [0.0, 0.0, -0.1, -0.4, 0.0, 0.0, -0.1, -0.4])
   expect solution.grounded == [0, 4]
 }
+
+test "the allowance for rounding can hide a real imbalance, which shows in the residual" {
+  network = network_of(3, [(0, 1, 1.0), (1, 2, 1.0)])
+  solution = solve(network, injected: [(0, 1e40), (1, 1.0), (2, -1e40)]).or_fail()
+  expect solution.residual.is_near(1.0, 1e-9)
+}
