@@ -36,7 +36,8 @@ None.
   number is never tied for the lead, and if none is a number, the label that's listed first wins.
 - A node may be given the same fixed value or label twice.
 - Fixed or labeled nodes cut a network into regions. The tolerance and `max_iterations` apply to each
-  region, and to each label, and a solution's `iterations` is the total.
+  region, and to each label, and a solution's `iterations` is the total. A label's scores that converge
+  within the limit may get as many iterations again, which rule 7 needs.
 - The solver needn't reach every network. What's beyond it is marked unconverged, and README.md says
   what that is. Each label may cost a solve.
 - The same input always gets the same answer.

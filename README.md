@@ -41,7 +41,7 @@ demo/main.stet has a Wheatstone bridge, a refusal and a small social network.
 |-|-|
 | `solve(network, fixed, injected, options)` | `values` by node, `flows` by edge (positive from `from` to `to`), and the `residual`, which bounds the imbalance at every node that isn't fixed |
 | `resistance(network, from, to, options)` | The effective resistance, which is infinite if no route joins the two |
-| `fill_labels(network, known, options)` | For each node, the label that a random walk from it is likeliest to meet first, and that chance. It's none if there's no route to a known node |
+| `fill_labels(network, known, options)` | For each node, the label that a random walk from it is likeliest to meet first, and that chance. A tie goes to the label that's listed first. It's none if there's no route to a known node |
 
 Each answer comes as `:converged(answer)` or `:unconverged(answer)`. `or_fail()` takes a converged
 one or fails with `Unconverged`, and `best_effort()` takes either. An unconverged answer may be far
@@ -54,6 +54,12 @@ within the tolerance of their range. These may not converge:
 - Values so far from 0 that the drop along a good conductor is under about 1e-22 of them. Subtract
   the common part from the fixed values first.
 - Flows that overflow or underflow a float.
+
+A label is tied for the lead at a node if its score, the chance that was computed for it, is within the
+tolerance of the highest there. That's a plain difference, so with a tolerance of 0.02 and scores of
+0.32, 0.333 and 0.347, just the last two are tied. Of those, the one that first appears in `known` wins,
+and the confidence is its own score. However loose the tolerance, a label can't win where a walk could
+never meet it first. An unconverged answer follows the same rule on the scores that it has.
 
 `solve` fails with `Unbalanced` if a connected piece has no fixed value and its injections don't add
 up to 0. That lists each such piece's nodes. If they do add up to 0, the piece's lowest node gets the
@@ -73,7 +79,9 @@ the flow in a very good conductor is right even if its ends round to the same va
 
 With a million nodes, on one core, test/large.stet took 0.5 s for a chain, 6 s for a square grid and
 21 s for three million random edges, in at most 1.1 GB. Each resistance takes one such solve, and so
-does each label, so the time for labels is their number times the network's size.
+does each label, so the time for labels is their number times the network's size. If a label's scores
+converge with little to spare, they're refined further, so that their errors don't decide a tie. That
+may take up to `max_iterations` more, and never changes whether the answer converges.
 
 ## What's proved
 
@@ -108,6 +116,10 @@ Of `fill_labels`:
 - A known node keeps its label, with a confidence of 1.
 - A node has a label exactly when it has a route to a known node, and it has a route to one that was
   given that label.
+- Of the scores that are compared at a node, the winner's is within the tolerance of the highest, and
+  that of no label ranked before it is. Scores that aren't numbers are passed over. Computing and
+  subtracting the scores, ranking the labels by their first appearance, and handing each to that
+  comparison and its winner back are only tested.
 
 ### Checked on every call
 The code tests these of its own answer, and it's proved that one which fails is marked unconverged.
@@ -127,12 +139,15 @@ The code tests these of its own answer, and it's proved that one which fails is 
   claims.
 
 ### Only tested
-- That the solver converges, and keeps to `max_iterations`.
+- That the solver converges, and that `solve` keeps to `max_iterations`.
 - That converged values, flows, resistances and confidences are within the tolerance of the true ones,
-  and that a node's label is its likeliest. They're compared with a solver in exact arithmetic, on
+  and that a node's label is tied for its likeliest. They're compared with a solver in exact arithmetic, on
   drawn networks of up to 15 nodes, with numbers of either sign and pieces that have no fixed value.
   Larger ones are compared with a plain dense solver, or with known results.
-- That where injections balance only to within rounding, the values are those of some that do.
+- That labels which are equal on paper are found to be tied in a converged answer. That rests on the
+  solver's estimate of its error, so it aims for a 64th of the tolerance in each score.
+- That a label never wins where a walk could never meet it first.
+- That where a piece's injections balance only to within rounding, the leftover comes off its largest.
 - That an unconverged solution's flows match its values, where nothing has overflowed.
 - Which node or edge an `Invalid` names.
 - That no call panics or runs forever.
