@@ -27,7 +27,7 @@ None.
   within the allowance above. One at a fixed node is absorbed there, and changes nothing.
 - In each piece that has no fixed value and balances only to within rounding, what's left over comes
   off that piece's largest injection, and shows in the residual. It's judged against the whole
-  network's throughput.
+  network's throughput. If several injections are that large, it comes off the lowest node's.
 - A label is tied for the lead at a node if its score is within the call's tolerance of the highest
   there, as a plain difference between chances. So near ties don't chain. Of those that are tied, the
   one that first appears in the list of known nodes wins, and the confidence is its own score.

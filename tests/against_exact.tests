@@ -18,16 +18,24 @@ fn Problem.try_solving(self, options: Options = Options {}) -> Bool {
   :converged(solution) = outcome else return false
 
   model = Model(@size, @edges)
-  var grounded = List<Int>()
+  var grounded = List<Int>(), balanced = copy self
   for node in 0..@size {
     piece = model.piece_of(node)
-    if piece[0] == node and not @fixed.any(pair => piece.has(pair.0)) { grounded.push(node) }
+    if piece[0] != node or @fixed.any(pair => piece.has(pair.0)) { continue }
+    grounded.push(node)
+
+    // What's left over comes off the piece's largest injection, at the lowest node that has one.
+    inside = @injected.filter(pair => piece.has(pair.0))
+    (largest, _) = inside.min_by(pair => (-pair.1.abs(), pair.0)) else continue
+    if math.exact_sum(inside.map(pair => pair.1)) != 0.0 {
+      balanced.injected.extend(inside.map(pair => (largest, -pair.1)))
+    }
   }
 
   expect solution.grounded == grounded
   held = @fixed + grounded.map(node => (node, 0.0))
-  exact = solve_exactly(@size, @edges, held, @injected)
-  @expect_accurate(solution, exact, held.map(pair => pair.0), options.tolerance)
+  exact = solve_exactly(@size, @edges, held, balanced.injected)
+  balanced.expect_accurate(solution, exact, held.map(pair => pair.0), options.tolerance)
   true
 }
 
@@ -174,7 +182,6 @@ test "in each piece, what rounding leaves over comes off that piece's largest in
   var rng = random.new(seed)
   count = 2 + rng.below(3)
   var edges = List<(Int, Int, F64)>(), injected = List<(Int, F64)>()
-  var taken_off = List<(Int, F64)>()
   for lowest in 0..count {
     nodes = List.filled_by(4, at => lowest + at * count)
     for at in 1..4 {
@@ -186,14 +193,9 @@ test "in each piece, what rounding leaves over comes off that piece's largest in
     rng.shuffle(edit shuffled)
     (a, b) = (0.1 + rng.float(), 10.0.powi(-rng.below(12)) * (0.1 + rng.float()))
     injected.extend([(shuffled[0], a), (shuffled[1], b), (shuffled[2], -(a + b))])
-    taken_off.push((shuffled[2], -math.exact_sum([a, b, -(a + b)])))
   }
 
-  solution = solve(network_of(4 * count, edges), injected: injected).or_fail()
-  grounded = List.filled_by(count, node => node)
-  problem = Problem { size: 4 * count, edges, fixed: [], injected: injected + taken_off }
-  exact = solve_exactly(problem.size, edges, grounded.map(node => (node, 0.0)), problem.injected)
-  problem.expect_accurate(solution, exact, grounded, 1e-10)
+  expect Problem { size: 4 * count, edges, fixed: [], injected }.try_solving()
 }
 
 test "with few iterations or another tolerance, whatever is called converged is within it" (
@@ -254,4 +256,10 @@ test "whatever the floats, a converged answer is the true one" (
   }
 
   _ = problem.try_solving() catch resistors.Unbalanced(_) { return }
+}
+
+test "injections at one node that cancel only to within rounding send nothing to the grounded one" {
+  injected = [(1, 0.5000000000000001), (1, -0.5)]
+  expect Problem { size: 2, edges: [(1, 0, 1.0)], fixed: [], injected }.try_solving()
+  expect solve(network_of(2, [(1, 0, 1.0)]), injected: injected).or_fail().values == [0.0, 0.0]
 }
