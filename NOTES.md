@@ -15,6 +15,10 @@ None.
 7. Where the likeliest labels at a node are equal on paper, a converged answer never picks one of them
    over another that's listed earlier.
 8. No label wins whose score is more than the tolerance below the highest.
+9. In a converged answer, plain or balanced, every score is from 0 to 1 and within the tolerance of the
+   true one, and labels that are equal on paper come in the order that they're listed.
+10. A ranking begins with the very label and confidence that filling gives for the same request.
+11. Nothing in one connected piece changes the scores in another.
 
 ## Other rules
 - An edge with a conductance of 0, or from a node to itself, carries no flow and connects nothing.
@@ -29,15 +33,24 @@ None.
   off that piece's largest injection, and shows in the residual. It's judged against the whole
   network's throughput. If several injections are that large, it comes off the lowest node's.
 - A label is tied for the lead at a node if its score is within the call's tolerance of the highest
-  there, as a plain difference between chances. So near ties don't chain. Of those that are tied, the
+  there, as a plain difference between scores. So near ties don't chain. Of those that are tied, the
   one that first appears in the list of known nodes wins, and the confidence is its own score.
 - However loose the tolerance, a label can't win at a node where a walk could never meet it first.
-- An unconverged answer picks labels by the same rule, on the scores that it has. A score that isn't a
-  number is never tied for the lead, and if none is a number, the label that's listed first wins.
+- Scores are plain, which are chances, unless the caller asks for balanced ones. For those, each label's
+  chance is divided by its mass, and a node's results are scaled to add up to 1. A label's mass is the
+  sum of its chances over the whole connected piece, where a known node counts once.
+- A node's ranking has exactly the labels that a walk from it could meet first, once each. Each place
+  goes to the label that would win among those left, and the scores aren't scaled again. A known node
+  has just its own label, at 1, and a node with no route to a known one has none.
+- A balanced answer is converged only if the balanced scores are accurate, however unequal the masses.
+- An unconverged answer picks and ranks labels by the same rules, on the scores that it has. Scores that
+  aren't numbers come last, in the order that their labels are listed.
 - A node may be given the same fixed value or label twice.
 - Fixed or labeled nodes cut a network into regions. The tolerance and `max_iterations` apply to each
   region, and to each label, and a solution's `iterations` is the total. A label's scores that converge
-  within the limit may get as many iterations again, which rule 7 needs.
+  within the limit may get as many iterations again and no more, which rules 7 and 9 need.
+- A ranking or a balanced answer takes at most about twice as long as plain filling. It may keep a score
+  for each label that a node could meet first, and for no other.
 - The solver needn't reach every network. What's beyond it is marked unconverged, and README.md says
   what that is. Each label may cost a solve.
 - The same input always gets the same answer.
