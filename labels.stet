@@ -44,7 +44,22 @@ pub fn fill_labels<Label: Key + Copy + Owned>(
 
   claim if succeeds and result is :converged(found) { are_chances(found) }
 
-  // Labels are ranked in the order that they first appear.
+  (known_ranks, labels) = rank_known(network, known)
+  (ranked, is_converged) = guess_ranks(network, known_ranks, options)
+  guesses = ranked.map(found => found.map(guess => Guess {
+    label: labels[guess.label],
+    confidence: guess.confidence,
+  }))
+
+  Outcome.of(guesses, is_converged)
+}
+
+// Labels are ranked in the order that they first appear. Returns the rank of each known node's
+// label, and the labels in that order.
+fn rank_known<Label: Key + Copy + Owned>(
+  network: Network,
+  known: [(Int, Label)],
+) -> (List<Int?>, List<Label>) fails Invalid {
   var ranks = Map<Label, Int>(), known_ranks = List<Int?>.filled(network.node_count(), none)
   for at, (node, label) in known {
     invariant every position, entry in ranks.entry_list() { entry.value == position }
@@ -56,14 +71,7 @@ pub fn fill_labels<Label: Key + Copy + Owned>(
     known_ranks[node] = rank
   }
 
-  (ranked, is_converged) = guess_ranks(network, known_ranks, options)
-  labels = ranks.keys()
-  guesses = ranked.map(found => found.map(guess => Guess {
-    label: labels[guess.label],
-    confidence: guess.confidence,
-  }))
-
-  Outcome.of(guesses, is_converged)
+  (known_ranks, ranks.keys())
 }
 
 // Also returns whether every score converged.
@@ -92,11 +100,6 @@ fn guess_ranks(network: Network, known: [Int?], options: Options) -> (List<Guess
 
   (guesses, is_converged)
 }
-
-// Scores that are equal on paper are only found to be tied if their errors add up to less than the
-// tolerance. Converging leaves each an estimated quarter of it, but that estimate has been seen to
-// be several times too low.
-const score_sharpness = 16.0
 
 // Gives each of a region's nodes the label that wins there, and returns whether every score
 // converged.
@@ -163,11 +166,6 @@ fn guess_in(
   }
 
   is_converged
-}
-
-// A score can stray past 0 or 1 by its error, and a chance can't.
-fn as_chance(score: Wide) -> Wide {
-  if 0.0 <= score.rounded <= 1.0 { score } else { Wide(score.rounded.clamp(0.0, 1.0)) }
 }
 
 // No other labels have been entered, and if the scores converged, each is from 0 to 1.

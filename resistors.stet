@@ -9,13 +9,15 @@
 
 pub module
 
-part labels
+part labels, rankings
 
 import ./audit
 import ./conditions
 import ./lead { Lead }
 import ./network
 import ./outcome
+import ./ranking { Ranking }
+import ./scores { Scores, as_chance, score_sharpness }
 import ./solver/region
 import ./solver/wide { Wide }
 

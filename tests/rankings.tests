@@ -1,0 +1,74 @@
+import resistors { Guess, Invalid, Network, Options, fill_labels, rank_labels, solve }
+import ./shapes { are_near, grid, network_of }
+
+fn is_ranking(found: [Guess<Char>], expected: [(Char, F64)]) -> Bool {
+  found.map(guess => guess.label) == expected.map(pair => pair.0)
+    and are_near(found.map(guess => guess.confidence), expected.map(pair => pair.1))
+}
+
+// Also expects each ranking to begin with what filling gives.
+fn converged(
+  network: Network,
+  known: [(Int, Char)],
+  options: Options = Options {},
+) -> List<List<Guess<Char>>> {
+  rankings = rank_labels(network, known, options).or_fail()
+  expect rankings.map(ranking => ranking.first()) == fill_labels(network, known, options).or_fail()
+  rankings
+}
+
+test "each place goes to the label that would win among those left" {
+  network = network_of(4, [(0, 1, 320.0), (0, 2, 333.0), (0, 3, 347.0)])
+  scores: [(Char, F64); 3] = [('A', 0.32), ('B', 0.333), ('C', 0.347)]
+  (tolerance, order) = each((1e-10, [2, 1, 0]), (0.02, [1, 2, 0]), (0.03, [0, 1, 2]))
+  rankings = converged(network, [(1, 'A'), (2, 'B'), (3, 'C')], Options { tolerance })
+  expect is_ranking(rankings[0], order.map(at => scores[at]))
+  expect is_ranking(rankings[1], [('A', 1.0)])
+}
+
+test "a ranking has just the labels that a walk could meet first" {
+  network = network_of(5, [(0, 1, 1.0), (1, 2, 1.0), (2, 3, 1.0)])
+  rankings = converged(network, [(0, 'A'), (1, 'B'), (3, 'C')])
+  expect is_ranking(rankings[2], [('B', 0.5), ('C', 0.5)]) and rankings[4].is_empty()
+}
+
+test "invalid input is refused" {
+  network = network_of(5, [(0, 1, 1.0), (1, 2, 1.0), (2, 3, 1.0)])
+  (node, refusal) = each((1, Invalid.conflict(1)), (5, Invalid.no_such_node(5)))
+  known: [(Int, Char); 4] = [(0, 'A'), (1, 'B'), (3, 'C'), (node, 'C')]
+  expect rank_labels(network, known) fails refusal
+  expect fill_labels(network, known) fails refusal
+}
+
+test "a label is ranked however small its score" {
+  network = network_of(4, [(0, 1, 1e-300), (0, 2, 1.0), (0, 3, 1.0)])
+  rankings = converged(network, [(1, 'A'), (2, 'B'), (3, 'C')])
+  expect is_ranking(rankings[0], [('B', 0.5), ('C', 0.5), ('A', 0.0)])
+}
+
+test "an unconverged ranking follows the same rule on the scores that it has" {
+  plate = grid(9, (_, _) => 1.0)
+  known: [(Int, Int); 4] = [(0, 0), (8, 1), (72, 2), (80, 3)]
+  options = Options { tolerance: each(1e-10, 0.05), max_iterations: each(0, 1, 2) }
+  :unconverged(rankings) = rank_labels(plate, known, options) else panic("it converged")
+
+  scores = List.filled_by(4, label => {
+    held = known.map(((node, given)) => (node, if given == label { 1.0 } else { 0.0 }))
+    solve(plate, held, options: options).best_effort().values
+  })
+
+  for node, ranking in rankings {
+    var left =
+      List.filled_by(4, label => Guess { label, confidence: scores[label][node].clamp(0.0, 1.0) })
+
+    if known.any(pair => pair.0 == node) { left.retain(guess => guess.confidence == 1.0) }
+    expect ranking.size == left.size
+    for guess in ranking {
+      expect guess == left.first_where(own => {
+        left.all(other => other.confidence - own.confidence <= options.tolerance)
+      })
+
+      left.retain(other => other != guess)
+    }
+  }
+}
