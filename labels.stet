@@ -134,15 +134,16 @@ fn guess_in(
     invariant every lead in leads { has_only(lead, labels[turn..], is_converged) }
 
     held = border.map(rank => if rank == label { 1.0 } else { 0.0 })
-    scores = free.settle(held, nothing, options, score_sharpness)
-    is_converged = is_converged and scores.is_converged
+    var settled = free.settle(held, nothing, options)
+    free.sharpen(edit settled, held, nothing, options, score_sharpness)
+    is_converged = is_converged and settled.progress.is_converged
     for at in 0..free.nodes.size {
       invariant leads.size == if turn == labels.size - 1 { at } else { free.nodes.size }
       invariant every other, lead in leads {
         has_only(lead, labels[(if other < at { turn } else { turn + 1 })..], is_converged)
       }
 
-      score = as_chance(scores.values[at])
+      score = as_chance(settled.values[at])
       is_converged = is_converged and not score.rounded.is_nan()
       if at < leads.size {
         leads[at].enter(label, score)

@@ -206,13 +206,10 @@ pub fn resistance(
   }
 }
 
+type Settled { values: List<Wide>, iterations: Size, is_converged: Bool }
+
 // Settles every region, and returns the values of all the network's nodes.
-fn settle(
-  network: Network,
-  given: Conditions,
-  grounding: Grounding,
-  options: Options,
-) -> region.Settled {
+fn settle(network: Network, given: Conditions, grounding: Grounding, options: Options) -> Settled {
   require given.fixed.size == network.node_count()
 
   claim keeps_held(result.values, given, grounding.nodes)
@@ -237,11 +234,11 @@ fn settle(
     injected = free.nodes.map(node => net_injected[node])
     settled = free.settle(held, injected, options)
     for at, node in free.nodes { values[node] = settled.values[at] }
-    iterations += settled.iterations
-    is_converged = is_converged and settled.is_converged
+    iterations += settled.progress.iterations
+    is_converged = is_converged and settled.progress.is_converged
   }
 
-  region.Settled { values, iterations, is_converged }
+  Settled { values, iterations, is_converged }
 }
 
 // Each fixed node has its value, and each grounded one has 0.

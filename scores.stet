@@ -29,8 +29,9 @@ pub fn Scores.new(take free: Region, known: [Int?], options: Options) -> Scores 
   var columns = List<Column>(), is_converged = true
   for label in labels {
     held = border.map(rank => if rank == label { 1.0 } else { 0.0 })
-    settled = free.settle(held, nothing, options, score_sharpness)
-    is_converged = is_converged and settled.is_converged
+    var settled = free.settle(held, nothing, options)
+    free.sharpen(edit settled, held, nothing, options, score_sharpness)
+    is_converged = is_converged and settled.progress.is_converged
     columns.push(Column { chances: settled.values.map(as_chance) })
   }
 

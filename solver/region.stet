@@ -104,49 +104,70 @@ spec fn has_free_neighbors(network: Network, node: Int, is_held: [Bool]) -> Bool
 }
 
 // `values` has one for each of the region's free nodes.
-pub data Settled { values: List<Wide>, iterations: Size, is_converged: Bool }
+pub data Settled { values: List<Wide>, progress: Progress }
+
+pub data Progress {
+  iterations: Size,
+  is_converged: Bool,
+  // The values' estimated error, as a fraction of the most that's allowed.
+  error_share: F64,
+  // If they converged, an estimate of the most that one is off by, with what rounding could hide.
+  error: F64,
+}
 
 // A round usually gains 13 digits, and a Wide has 32. The others are for a first guess whose flows
 // are far too large. A region that hasn't converged by then is beyond a Wide's precision.
 const max_rounds = 12
 
 // Finds the free nodes' values, given the border's and the flow that's injected at each free node.
-// Once they've converged, it tries to get their errors `sharpness` times smaller than that takes,
-// which never changes whether they count as converged.
-pub fn Region.settle(
-  edit self,
-  held: [F64],
-  injected: [Wide],
-  options: Options,
-  sharpness: F64 = 1.0,
-) -> Settled {
+pub fn Region.settle(edit self, held: [F64], injected: [Wide], options: Options) -> Settled {
   require held.size == @border.size, held.size > 0, injected.size == @nodes.size
 
   guess = held[@strongest_tie()]
   var values = List.filled(@nodes.size, Wide(guess))
   if held.all(value => value == guess) and injected.all(flow => flow.rounded == 0.0) {
-    return Settled { values, iterations: 0, is_converged: true }
+    exact = Progress { iterations: 0, is_converged: true, error_share: 0.0, error: 0.0 }
+    return Settled { values, progress: exact }
   }
 
   if @system is none { @system = @grounded() }
   system = @system else panic("the system was just built")
 
   for value in held { values.push(Wide(value)) }
-  first = @refine(system, edit values, injected, options, 1.0)
-  var iterations = first.iterations
-  if first.is_converged and first.error_share * sharpness > 1.0 {
-    var sharper = copy values
-    second = @refine(system, edit sharper, injected, options, sharpness)
-    if second.is_converged and second.error_share < first.error_share { values = sharper }
-    iterations += second.iterations
-  }
-
+  progress = @refine(system, edit values, injected, options, 1.0)
   values.truncate(@nodes.size)
-  Settled { values, iterations, is_converged: first.is_converged }
+  Settled { values, progress }
 }
 
-// `error_share` is the values' estimated error, as a fraction of the most that's allowed.
-type Refined { iterations: Size, is_converged: Bool, error_share: F64 }
+// Takes what `settle` returned for the same arguments. If that converged, it tries to get the
+// errors `sharpness` times smaller than converging takes, which never changes whether they count as
+// converged. However often it's called, the iterations come to at most twice the limit.
+pub fn Region.sharpen(
+  self,
+  edit settled: Settled,
+  held: [F64],
+  injected: [Wide],
+  options: Options,
+  sharpness: F64,
+) {
+  before = settled.progress
+  if not (before.is_converged and before.error_share * sharpness > 1.0) { return }
+  system = @system else panic("values that have an error came from the system")
+
+  var values = List<Wide>()
+  values.reserve(@nodes.size + held.size)
+  values.extend(settled.values)
+  for value in held { values.push(Wide(value)) }
+
+  max_iterations = min(options.max_iterations, 2 * options.max_iterations - before.iterations)
+  after = @refine(system, edit values, injected, Options { ..options, max_iterations }, sharpness)
+  if after.is_converged and after.error_share < before.error_share {
+    values.truncate(@nodes.size)
+    settled = Settled { values, progress: after }
+  }
+
+  settled.progress.iterations = before.iterations + after.iterations
+}
 
 // Each round measures the imbalances in Wide numbers, and solves for a correction in plain floats.
 // `values` has the free nodes' and then the border's.
@@ -157,8 +178,9 @@ fn Region.refine(
   injected: [Wide],
   options: Options,
   sharpness: F64,
-) -> Refined {
+) -> Progress {
   var iterations: Size = 0, is_converged = false, error_share = F64.infinity()
+  var whole_error = F64.infinity()
   for round in 0..=max_rounds {
     balance = @balance(values, injected)
     error = Error.of(balance.imbalances, system.estimate(balance.imbalances))
@@ -169,10 +191,12 @@ fn Region.refine(
     )
 
     is_finite = error.is_finite() and goal.is_finite()
-    is_converged = is_finite and error.is_within(goal) and balance.doubt(system) <= goal.value
+    doubt = if is_finite and error.is_within(goal) { balance.doubt(system) } else { F64.infinity() }
+    is_converged = is_finite and doubt <= goal.value
     if not is_finite { break }
 
     error_share = error.value / goal.value
+    whole_error = error.value + doubt
     aim = Error { ..goal, value: goal.value / sharpness }
     is_spent = iterations > 0 and iterations == options.max_iterations
     if (is_converged and error.is_within(aim)) or is_spent or round == max_rounds { break }
@@ -186,7 +210,7 @@ fn Region.refine(
     iterations += correction.iterations
   }
 
-  Refined { iterations, is_converged, error_share }
+  Progress { iterations, is_converged, error_share, error: whole_error }
 }
 
 // The position in `border` of the edge out of the region that has the most conductance.
