@@ -121,7 +121,7 @@ fn guess_in(
 
   claim if result and are_chances(old guesses) { are_chances(guesses) }
 
-  border = free.border.map(node => known[node] else panic("only known nodes are held"))
+  border = border_ranks(free, known)
   nothing = List.filled(free.nodes.size, Wide(0.0))
   var is_converged = true
 

@@ -36,6 +36,21 @@ pub fn Ranking.winner(self) -> Int {
   @first_where(score => @highest[1].minus(score).rounded <= @tolerance)
 }
 
+// Two labels that are equal on paper can get scores on either side of the edge of a tie, and then
+// the later one wins. So this starts from the winner, and passes over each label that's less than
+// `blur` above an earlier one. It returns none if that leaves no label that's tied for the lead.
+pub fn Ranking.safe_winner(self, winner: Int, blur: F64) -> Int? {
+  var label = winner
+  loop {
+    own = @highest[@width() + label]
+    if own.minus(@highest_before(label)).rounded >= blur { return label }
+    if not @highest[1].exceeds(own) { return none }
+
+    // Any later label whose score is no higher has to wait for this one.
+    label = @first_where(score => score.exceeds(own))
+  }
+}
+
 pub fn Ranking.remove(edit self, label: Int) {
   var item = @width() + label
   @highest[item] = absent
@@ -55,9 +70,22 @@ fn Ranking.first_where(self, is_enough: fn(Wide) -> Bool) -> Int {
   item - @width()
 }
 
+fn Ranking.highest_before(self, label: Int) -> Wide {
+  var item = @width() + label, found = absent
+  while item > 1 {
+    if item % 2 == 1 { found = higher(found, @highest[item - 1]) }
+    item /= 2
+  }
+
+  found
+}
+
 fn Ranking.update(edit self, item: Int) {
-  (left, right) = (@highest[2 * item], @highest[2 * item + 1])
-  @highest[item] = if right.exceeds(left) { right } else { left }
+  @highest[item] = higher(@highest[2 * item], @highest[2 * item + 1])
+}
+
+fn higher(a: Wide, b: Wide) -> Wide {
+  if b.exceeds(a) { b } else { a }
 }
 
 fn Ranking.width(self) -> Int { @highest.size / 2 }

@@ -34,3 +34,19 @@ test "digits beyond a float's count toward a place" {
   scores = [half, half.plus(Wide(1e-21)), half.plus(Wide(1e-18)), Wide(0.9)]
   expect order_of(scores, 1e-20) == [3, 2, 0, 1]
 }
+
+test "the safe winner is the first tied label that's a blur or more above all those before it" (
+  first: Sixteenths,
+  others: List<Sixteenths>,
+  slack: Slack,
+  blur: Slack,
+) {
+  scores = [first] + others
+  expected = List.filled_by(scores.size, label => label).find_where(label => {
+    scores.all(other => other - scores[label] <= slack)
+      and scores[..label].all(earlier => scores[label] - earlier >= blur)
+  })
+
+  ranking = Ranking(scores.map(score => Wide(F64(score) / 16.0)), F64(slack) / 16.0)
+  expect ranking.safe_winner(ranking.winner(), F64(blur) / 16.0) == expected
+}

@@ -30,9 +30,8 @@ fn order_ranks(
 
   var rankings = known.map(ranking_of_known), is_converged = true
   for found in take region.regions_of(network, known.map(rank => rank is not none)) {
-    scored = Scores(found, known, options)
-    is_converged = is_converged and scored.is_converged
-    for at, node in scored.nodes { rankings[node] = order_at(scored, at, options.tolerance) }
+    has_converged = rank_plainly(found, known, options, edit rankings)
+    is_converged = is_converged and has_converged
   }
 
   (rankings, is_converged)
@@ -42,16 +41,74 @@ fn ranking_of_known(rank: Int?) -> List<Guess<Int>> {
   if rank is some(label) { [Guess { label, confidence: 1.0 }] } else { [] }
 }
 
-// Ranks the labels at the node that has this position in a region.
-fn order_at(scored: Scores, position: Int, tolerance: Tolerance) -> List<Guess<Int>> {
-  own = scored.at(position)
-  var left = Ranking(own, tolerance), guesses = List<Guess<Int>>()
-  guesses.reserve(own.size)
-  for _ in own {
-    winner = left.winner()
-    left.remove(winner)
-    guesses.push(Guess { label: scored.labels[winner], confidence: own[winner].rounded })
+// This is for telling close scores from equal ones, where the edge of a tie falls between them.
+const doubt_sharpness = 1e4 * score_sharpness
+
+// Ranks the labels at each of a region's nodes, and returns whether every ranking converged.
+fn rank_plainly(
+  take free: region.Region,
+  known: [Int?],
+  options: Options,
+  edit rankings: [List<Guess<Int>>],
+) -> Bool {
+  var scored = Scores(edit free, known, options), doubtful = List<Int>(), is_converged = true
+  if scored.labels.is_empty() { return true }
+
+  for at, node in scored.nodes {
+    row = scored.row(at)
+    winner = Ranking(row.scores, options.tolerance).winner()
+    rankings[node] = [
+      Guess { label: scored.labels[winner], confidence: row.scores[winner].rounded },
+    ]
+    if complete(edit rankings[node], scored.labels, row, options.tolerance) != :clear {
+      doubtful.push(at)
+    }
+
+    is_converged = is_converged and row.is_converged
   }
 
-  guesses
+  if not doubtful.is_empty() { scored.sharpen(free, known, options, doubt_sharpness) }
+  for at in doubtful {
+    // The first place stands, since it has to be the one that filling gives.
+    edit guesses = rankings[scored.nodes[at]]
+    guesses.truncate(1)
+    order = complete(edit guesses, scored.labels, scored.row(at), options.tolerance)
+    is_converged = is_converged and order != :unsafe
+  }
+
+  is_converged
+}
+
+// The rule for ties may put a label ahead of an earlier one that could be equal to it on paper. If
+// it did, the order was either mended or is unsafe.
+type Order = clear | mended | unsafe
+
+// Adds the rest of a node's labels to a ranking that has at most its first place.
+fn complete(
+  edit guesses: List<Guess<Int>>,
+  labels: [Int],
+  row: Row,
+  tolerance: Tolerance,
+) -> Order {
+  var left = Ranking(row.scores, tolerance), is_clear = true, is_safe = true
+  blur = min(row.blur, tolerance / 2.0)
+  if guesses.first() is some(first) {
+    at = labels.find(first.label) else panic("the winner is one of the labels")
+    left.remove(at)
+    is_safe = not row.scores[..at].any(score => score.minus(row.scores[at]).rounded.abs() < blur)
+  }
+
+  guesses.reserve(labels.size - guesses.size)
+  while guesses.size < labels.size {
+    winner = left.winner()
+    safe = left.safe_winner(winner, blur)
+    is_clear = is_clear and safe == winner
+    is_safe = is_safe and safe is not none
+
+    at = safe else winner
+    left.remove(at)
+    guesses.push(Guess { label: labels[at], confidence: row.scores[at].rounded })
+  }
+
+  if not is_safe { :unsafe } else if is_clear { :clear } else { :mended }
 }

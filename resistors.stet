@@ -17,7 +17,7 @@ import ./lead { Lead }
 import ./network
 import ./outcome
 import ./ranking { Ranking }
-import ./scores { Scores, as_chance, score_sharpness }
+import ./scores { Row, Scores, as_chance, border_ranks, score_sharpness }
 import ./solver/region
 import ./solver/wide { Wide }
 

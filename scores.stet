@@ -1,6 +1,6 @@
 // The scores of the labels that a walk from a region's nodes could meet first.
 
-import ./solver/region { Options, Region }
+import ./solver/region { Options, Region, Settled }
 import ./solver/wide { Wide }
 
 // Scores that are equal on paper are only found to be tied if their errors add up to less than the
@@ -8,39 +8,60 @@ import ./solver/wide { Wide }
 // be several times too low.
 pub const score_sharpness = 16.0
 
+// Two scores may each be off by several times their estimated error.
+const blur_per_error = 8.0
+
 pub type Scores {
   pub readonly nodes: List<Int>,
   // The ranks of the labels on the region's border, in order.
   pub readonly labels: List<Int>,
-  // One for each label.
-  columns: List<Column>,
-  pub readonly is_converged: Bool,
+  // Each label's chances.
+  columns: List<Settled>,
 }
 
-// A label's chance at each of the region's nodes.
-type Column { chances: List<Wide> }
+// Each label's score at one node, and how far apart errors could put two that are equal on paper.
+// Scores that didn't converge are taken as they are, so they have no blur.
+pub data Row { scores: List<Wide>, blur: F64, is_converged: Bool }
 
-// `known` has the rank of each known node's label.
-pub fn Scores.new(take free: Region, known: [Int?], options: Options) -> Scores {
-  border = free.border.map(node => known[node] else panic("only known nodes are held"))
+// `known` has the rank of each known node's label. These are the very chances that filling uses.
+pub fn Scores.new(edit free: Region, known: [Int?], options: Options) -> Scores {
+  labels = Set.of(border_ranks(free, known)).keys().sorted()
   nothing = List.filled(free.nodes.size, Wide(0.0))
-  labels = Set.of(border).keys().sorted()
+  columns = labels.map(label => free.settle(held_for(label, free, known), nothing, options))
 
-  var columns = List<Column>(), is_converged = true
-  for label in labels {
-    held = border.map(rank => if rank == label { 1.0 } else { 0.0 })
-    var settled = free.settle(held, nothing, options)
-    free.sharpen(edit settled, held, nothing, options, score_sharpness)
-    is_converged = is_converged and settled.progress.is_converged
-    columns.push(Column { chances: settled.values.map(as_chance) })
+  var found = Scores { nodes: free.nodes, labels, columns }
+  found.sharpen(free, known, options, score_sharpness)
+  found
+}
+
+pub fn Scores.sharpen(edit self, free: Region, known: [Int?], options: Options, sharpness: F64) {
+  nothing = List.filled(free.nodes.size, Wide(0.0))
+  for at, label in @labels {
+    free.sharpen(edit @columns[at], held_for(label, free, known), nothing, options, sharpness)
+  }
+}
+
+// The row for the node that has this position in `nodes`.
+pub fn Scores.row(self, position: Int) -> Row {
+  var error = 0.0, is_converged = true
+  for column in @columns {
+    error = max(error, column.progress.error)
+    is_converged = is_converged and column.progress.is_converged
   }
 
-  Scores { nodes: free.nodes, labels, columns, is_converged }
+  Row {
+    scores: @columns.map(column => as_chance(column.values[position])),
+    blur: if is_converged { blur_per_error * error } else { 0.0 },
+    is_converged,
+  }
 }
 
-// Each label's score at the node that has this position in `nodes`.
-pub fn Scores.at(self, position: Int) -> List<Wide> {
-  @columns.map(column => column.chances[position])
+pub fn border_ranks(free: Region, known: [Int?]) -> List<Int> {
+  free.border.map(node => known[node] else panic("only known nodes are held"))
+}
+
+fn held_for(label: Int, free: Region, known: [Int?]) -> List<F64> {
+  free.border.map(node => if known[node] == label { 1.0 } else { 0.0 })
 }
 
 // A score can stray past 0 or 1 by its error, and a chance can't.

@@ -1,5 +1,7 @@
+import random
 import resistors { Guess, Invalid, Network, Options, fill_labels, rank_labels, solve }
-import ./shapes { are_near, grid, network_of }
+import ./exact { solve_exactly }
+import ./shapes { are_near, grid, mirrored, network_of }
 
 fn is_ranking(found: [Guess<Char>], expected: [(Char, F64)]) -> Bool {
   found.map(guess => guess.label) == expected.map(pair => pair.0)
@@ -71,4 +73,60 @@ test "an unconverged ranking follows the same rule on the scores that it has" {
       left.retain(other => other != guess)
     }
   }
+}
+
+// The places whose labels are listed after one that's placed later, and is equal to them on paper.
+fn places_out_of_order(ranking: [Guess<Int>], are_equal: fn(Int, Int) -> Bool) -> List<Int> {
+  List.filled_by(ranking.size, place => place).filter(place => {
+    label = ranking[place].label
+    ranking[place..].any(later => later.label < label and are_equal(later.label, label))
+  })
+}
+
+test "where the edge of a tie is right on equal labels, only filling's choice can be out of order" {
+  (label_count, options) = (each(3, 4, 5), Options { tolerance: each(0.1, 0.25) })
+  for seed in 0..300 {
+    (network, known) = mirrored(seed, 2, label_count)
+    outcome = rank_labels(network, known, options)
+    rankings = outcome.best_effort()
+    expect rankings.map(ranking => ranking.first())
+      == fill_labels(network, known, options).or_fail()
+    if rankings.any(ranking => ranking.is_empty()) { continue }
+
+    edges = network.edges.map(edge => (edge.from, edge.to, edge.conductance))
+    scores = List.filled_by(label_count, label => {
+      held = known.map(((node, given)) => (node, if given == label { 1.0 } else { 0.0 }))
+      solve_exactly(rankings.size, edges, held, []).values
+    })
+
+    var wrong = List<Int>()
+    for node, ranking in rankings {
+      wrong.append(places_out_of_order(ranking, (a, b) => scores[a][node] == scores[b][node]))
+    }
+
+    expect wrong.all(place => place == 0) and (outcome is :converged(_)) == wrong.is_empty()
+  }
+}
+
+test "labels that are equal on paper keep their order where their errors straddle such an edge" {
+  (seed, label_count, tolerance) = each((1, 4, 0.02), (550, 4, 0.001), (7, 30, 0.02))
+  (network, known) = mirrored(seed, 200, label_count)
+  for ranking in rank_labels(network, known, Options { tolerance }).or_fail()[400..600] {
+    expect places_out_of_order(ranking, (a, b) => a == 0 and b == 1).is_empty()
+  }
+}
+
+test "a ranking is unconverged if filling picks the later of two labels that are equal on paper" {
+  (seed, size, label_count, tolerance) = each((115, 2, 3, 0.25), (47, 200, 4, 0.5))
+  (network, known) = mirrored(seed, size, label_count)
+  guesses = fill_labels(network, known, Options { tolerance }).or_fail()
+  expect guesses[2 * size..3 * size].any(guess => guess?.label == 1)
+  expect rank_labels(network, known, Options { tolerance }) is :unconverged(_)
+}
+
+test "scores that are merely close don't keep a loose ranking from converging" {
+  var rng = random.new(each(0..5)), nodes = List.filled_by(900, node => node)
+  rng.shuffle(edit nodes)
+  known = List.filled_by(30, at => (nodes[at], ['A', 'B', 'C', 'D', 'E'][at % 5]))
+  _ = converged(grid(30, (_, _) => 1.0), known, Options { tolerance: each(0.1, 0.5) })
 }

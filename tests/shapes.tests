@@ -35,3 +35,28 @@ pub fn random_edges(edit rng: random.Rng, node_count: Size, decades: F64) -> Lis
 
   edges
 }
+
+// A ring of random links, with its first half doubled into a left and a right that mirror each
+// other. Returns it and a known node for each label. Labels 0 and 1 hang from those two halves, so
+// their scores are equal on paper at the nodes from `2 * size` up to `3 * size`.
+pub fn mirrored(seed: Int, size: Size, label_count: Size) -> (Network, List<(Int, Int)>) {
+  var rng = random.new(seed), edges = List<(Int, Int, F64)>()
+  for _ in 0..6 * size {
+    a = rng.below(2 * size)
+    b = (a + 1 + rng.below(if size > 10 { 6 } else { 4 })) % (2 * size)
+    left = [a, b].map(at => if at < size { at } else { size + at })
+    edges.extend([(size + a, size + b, 1.0), (left[0], left[1], 1.0)])
+  }
+
+  // The two sides then get different errors.
+  rng.shuffle(edit edges)
+
+  tied = rng.below(size)
+  edges.extend([(tied, 3 * size, 1.0), (tied + size, 3 * size + 1, 1.0)])
+  for label in 2..label_count {
+    edges.push((2 * size + rng.below(size), 3 * size + label, F64(1 + rng.below(3))))
+  }
+
+  known = List.filled_by(label_count, label => (3 * size + label, label))
+  (network_of(3 * size + label_count, edges), known)
+}
