@@ -6,17 +6,23 @@ part of resistors
 
 pub data Guess<Label: Owned> {
   label: Label,
-  // The chance that a random walk from the node meets this label before any other.
+  // The label's score at the node.
   confidence: F64,
 }
 
-// Returns the likeliest label for each node, or none for a node that has no route to a known one.
+// A label's plain score is the chance that a random walk from the node meets it before any other.
+// Its balanced score is that divided by the sum of its chances over the connected piece, and then
+// scaled so that the node's scores add up to 1. That isn't a chance.
+pub type Scoring = plain | balanced
+
+// Returns the winning label for each node, or none for a node that has no route to a known one.
 // `known` pairs a node with its label, which it keeps. Labels whose scores are within the tolerance
 // of the highest are tied, and the one that first appears in `known` wins.
 pub fn fill_labels<Label: Key + Copy + Owned>(
   network: Network,
   known: [(Int, Label)],
   options: Options = Options {},
+  scoring: Scoring = :plain,
 ) -> Outcome<List<Guess<Label>?>> fails Invalid {
   claim succeeds == every (node, label) in known {
     0 <= node < network.node_count() and every pair in known { pair.0 != node or pair.1 == label }
@@ -45,13 +51,21 @@ pub fn fill_labels<Label: Key + Copy + Owned>(
   claim if succeeds and result is :converged(found) { are_chances(found) }
 
   (known_ranks, labels) = rank_known(network, known)
-  (ranked, is_converged) = guess_ranks(network, known_ranks, options)
+  (ranked, is_converged) = match scoring {
+    :plain => guess_ranks(network, known_ranks, options)
+    :balanced => first_places(order_ranks(network, known_ranks, options, scoring))
+  }
+
   guesses = ranked.map(found => found.map(guess => Guess {
     label: labels[guess.label],
     confidence: guess.confidence,
   }))
 
   Outcome.of(guesses, is_converged)
+}
+
+fn first_places(ranked: (List<List<Guess<Int>>>, Bool)) -> (List<Guess<Int>?>, Bool) {
+  (ranked.0.map(guesses => guesses.first()), ranked.1)
 }
 
 // Labels are ranked in the order that they first appear. Returns the rank of each known node's

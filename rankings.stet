@@ -9,9 +9,10 @@ pub fn rank_labels<Label: Key + Copy + Owned>(
   network: Network,
   known: [(Int, Label)],
   options: Options = Options {},
+  scoring: Scoring = :plain,
 ) -> Outcome<List<List<Guess<Label>>>> fails Invalid {
   (known_ranks, labels) = rank_known(network, known)
-  (ranked, is_converged) = order_ranks(network, known_ranks, options)
+  (ranked, is_converged) = order_ranks(network, known_ranks, options, scoring)
   rankings = ranked.map(found => found.map(guess => Guess {
     label: labels[guess.label],
     confidence: guess.confidence,
@@ -25,13 +26,26 @@ fn order_ranks(
   network: Network,
   known: [Int?],
   options: Options,
+  scoring: Scoring,
 ) -> (List<List<Guess<Int>>>, Bool) {
   require known.size == network.node_count()
 
   var rankings = known.map(ranking_of_known), is_converged = true
-  for found in take region.regions_of(network, known.map(rank => rank is not none)) {
-    has_converged = rank_plainly(found, known, options, edit rankings)
-    is_converged = is_converged and has_converged
+  regions = region.regions_of(network, known.map(rank => rank is not none))
+  match scoring {
+    :plain => for found in take regions {
+      has_converged = rank_plainly(found, known, options, edit rankings)
+      is_converged = is_converged and has_converged
+    }
+    :balanced => {
+      // A label's mass isn't known until every region of its piece has been scored.
+      var masses = Masses(network, known), all = List<Scores>()
+      for found in take regions { all.push(masses.score(found, known, options)) }
+      for scored in take all {
+        has_converged = rank_balanced(scored, masses, options.tolerance, edit rankings)
+        is_converged = is_converged and has_converged
+      }
+    }
   }
 
   (rankings, is_converged)
@@ -54,6 +68,8 @@ fn rank_plainly(
   var scored = Scores(edit free, known, options), doubtful = List<Int>(), is_converged = true
   if scored.labels.is_empty() { return true }
 
+  // These are then the very scores that filling uses.
+  scored.sharpen(free, known, options, List.filled(scored.labels.size, score_sharpness))
   for at, node in scored.nodes {
     row = scored.row(at)
     winner = Ranking(row.scores, options.tolerance).winner()
@@ -67,13 +83,35 @@ fn rank_plainly(
     is_converged = is_converged and row.is_converged
   }
 
-  if not doubtful.is_empty() { scored.sharpen(free, known, options, doubt_sharpness) }
+  if doubtful.is_empty() { return is_converged }
+
+  scored.sharpen(free, known, options, List.filled(scored.labels.size, doubt_sharpness))
   for at in doubtful {
     // The first place stands, since it has to be the one that filling gives.
     edit guesses = rankings[scored.nodes[at]]
     guesses.truncate(1)
     order = complete(edit guesses, scored.labels, scored.row(at), options.tolerance)
     is_converged = is_converged and order != :unsafe
+  }
+
+  is_converged
+}
+
+// Ranks the labels at each of a region's nodes, and returns whether every ranking converged.
+fn rank_balanced(
+  scored: Scores,
+  masses: Masses,
+  tolerance: Tolerance,
+  edit rankings: [List<Guess<Int>>],
+) -> Bool {
+  if scored.labels.is_empty() { return true }
+
+  var is_converged = true
+  own_masses = masses.in_region(scored)
+  for at, node in scored.nodes {
+    row = balance.row(scored, own_masses, at, tolerance)
+    order = complete(edit rankings[node], scored.labels, row, tolerance)
+    is_converged = is_converged and row.is_converged and order != :unsafe
   }
 
   is_converged

@@ -12,6 +12,7 @@ pub module
 part labels, rankings
 
 import ./audit
+import ./balance { Masses }
 import ./conditions
 import ./lead { Lead }
 import ./network

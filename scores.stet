@@ -9,39 +9,37 @@ import ./solver/wide { Wide }
 pub const score_sharpness = 16.0
 
 // Two scores may each be off by several times their estimated error.
-const blur_per_error = 8.0
+pub const blur_per_error = 8.0
 
 pub type Scores {
   pub readonly nodes: List<Int>,
   // The ranks of the labels on the region's border, in order.
   pub readonly labels: List<Int>,
-  // Each label's chances.
-  columns: List<Settled>,
+  // Each label's chances, which may stray past 0 or 1.
+  pub readonly columns: List<Settled>,
 }
 
 // Each label's score at one node, and how far apart errors could put two that are equal on paper.
 // Scores that didn't converge are taken as they are, so they have no blur.
 pub data Row { scores: List<Wide>, blur: F64, is_converged: Bool }
 
-// `known` has the rank of each known node's label. These are the very chances that filling uses.
+// `known` has the rank of each known node's label.
 pub fn Scores.new(edit free: Region, known: [Int?], options: Options) -> Scores {
   labels = Set.of(border_ranks(free, known)).keys().sorted()
   nothing = List.filled(free.nodes.size, Wide(0.0))
   columns = labels.map(label => free.settle(held_for(label, free, known), nothing, options))
-
-  var found = Scores { nodes: free.nodes, labels, columns }
-  found.sharpen(free, known, options, score_sharpness)
-  found
+  Scores { nodes: free.nodes, labels, columns }
 }
 
-pub fn Scores.sharpen(edit self, free: Region, known: [Int?], options: Options, sharpness: F64) {
+// `sharpness` has one for each label.
+pub fn Scores.sharpen(edit self, free: Region, known: [Int?], options: Options, sharpness: [F64]) {
   nothing = List.filled(free.nodes.size, Wide(0.0))
   for at, label in @labels {
-    free.sharpen(edit @columns[at], held_for(label, free, known), nothing, options, sharpness)
+    free.sharpen(edit @columns[at], held_for(label, free, known), nothing, options, sharpness[at])
   }
 }
 
-// The row for the node that has this position in `nodes`.
+// The plain scores at the node that has this position in `nodes`.
 pub fn Scores.row(self, position: Int) -> Row {
   var error = 0.0, is_converged = true
   for column in @columns {

@@ -41,6 +41,11 @@ pub fn Wide.times(self, factor: F64) -> Wide {
   sum_of(product, @rounded.mul_add(factor, -product) + @rest * factor)
 }
 
+pub fn Wide.over(self, divisor: Wide) -> Wide {
+  quotient = @rounded / divisor.rounded
+  sum_of(quotient, @minus(divisor.times(quotient)).rounded / divisor.rounded)
+}
+
 // This is false if either is NaN.
 pub fn Wide.exceeds(self, other: Wide) -> Bool {
   @rounded > other.rounded or (@rounded == other.rounded and @rest > other.rest)

@@ -16,3 +16,11 @@ test "a sum keeps its first 32 digits, whatever cancels on the way" {
 test "a product keeps the digits that a float would drop" {
   expect Wide { rounded: 1.0, rest: 1e-25 }.times(-4.0) == Wide { rounded: -4.0, rest: -4e-25 }
 }
+
+test "a quotient has about 31 digits" (top: u32, bottom: u32) {
+  // Each is scaled by the same Wide, which no float could hold.
+  scale = Wide(1.0).plus(Wide(2.0.powi(-60)))
+  (a, b) = (F64(top), F64(bottom) + 1.0)
+  quotient = scale.times(a).over(scale.times(b))
+  expect quotient.times(b).minus(Wide(a)).rounded.abs() <= 1e-31 * a
+}

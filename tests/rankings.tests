@@ -1,21 +1,23 @@
 import random
-import resistors { Guess, Invalid, Network, Options, fill_labels, rank_labels, solve }
+import resistors { Guess, Invalid, Network, Options, Scoring, fill_labels, rank_labels, solve }
 import ./exact { solve_exactly }
 import ./shapes { are_near, grid, mirrored, network_of }
 
-fn is_ranking(found: [Guess<Char>], expected: [(Char, F64)]) -> Bool {
+pub fn is_ranking(found: [Guess<Char>], expected: [(Char, F64)]) -> Bool {
   found.map(guess => guess.label) == expected.map(pair => pair.0)
     and are_near(found.map(guess => guess.confidence), expected.map(pair => pair.1))
 }
 
 // Also expects each ranking to begin with what filling gives.
-fn converged(
+pub fn converged(
   network: Network,
   known: [(Int, Char)],
   options: Options = Options {},
+  scoring: Scoring = :plain,
 ) -> List<List<Guess<Char>>> {
-  rankings = rank_labels(network, known, options).or_fail()
-  expect rankings.map(ranking => ranking.first()) == fill_labels(network, known, options).or_fail()
+  rankings = rank_labels(network, known, options, scoring).or_fail()
+  guesses = fill_labels(network, known, options, scoring).or_fail()
+  expect rankings.map(ranking => ranking.first()) == guesses
   rankings
 }
 
@@ -30,7 +32,7 @@ test "each place goes to the label that would win among those left" {
 
 test "a ranking has just the labels that a walk could meet first" {
   network = network_of(5, [(0, 1, 1.0), (1, 2, 1.0), (2, 3, 1.0)])
-  rankings = converged(network, [(0, 'A'), (1, 'B'), (3, 'C')])
+  rankings = converged(network, [(0, 'A'), (1, 'B'), (3, 'C')], scoring: each(Scoring.all))
   expect is_ranking(rankings[2], [('B', 0.5), ('C', 0.5)]) and rankings[4].is_empty()
 }
 
@@ -38,13 +40,14 @@ test "invalid input is refused" {
   network = network_of(5, [(0, 1, 1.0), (1, 2, 1.0), (2, 3, 1.0)])
   (node, refusal) = each((1, Invalid.conflict(1)), (5, Invalid.no_such_node(5)))
   known: [(Int, Char); 4] = [(0, 'A'), (1, 'B'), (3, 'C'), (node, 'C')]
-  expect rank_labels(network, known) fails refusal
-  expect fill_labels(network, known) fails refusal
+  scoring = each(Scoring.all)
+  expect rank_labels(network, known, scoring: scoring) fails refusal
+  expect fill_labels(network, known, scoring: scoring) fails refusal
 }
 
 test "a label is ranked however small its score" {
   network = network_of(4, [(0, 1, 1e-300), (0, 2, 1.0), (0, 3, 1.0)])
-  rankings = converged(network, [(1, 'A'), (2, 'B'), (3, 'C')])
+  rankings = converged(network, [(1, 'A'), (2, 'B'), (3, 'C')], scoring: each(Scoring.all))
   expect is_ranking(rankings[0], [('B', 0.5), ('C', 0.5), ('A', 0.0)])
 }
 
