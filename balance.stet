@@ -4,6 +4,7 @@
 // Dividing magnifies errors. A light label's chance can be a large part of a balanced score while
 // it's still far below the tolerance, and its mass collects the errors of all the piece's nodes.
 
+import math
 import ./network { Network }
 import ./scores { Row, Scores, as_chance, blur_per_error, score_sharpness }
 import ./solver/region { Options, Region, Settled, Tolerance }
@@ -49,8 +50,7 @@ pub fn Masses.score(edit self, take free: Region, known: [Int?], options: Option
   for_unit_mass = score_sharpness * F64(@sizes[piece]) * (F64(scored.labels.size) + spare_sharpness)
   sharpness = List.filled_by(scored.labels.size, at => {
     counted = @by_label[(piece, scored.labels[at])].total.rounded
-    more = Mass {}.with_chances(scored.columns[at])
-    for_unit_mass / (counted + max(more.total.rounded - more.error, 0.0))
+    for_unit_mass / (counted + least_sum(scored.columns[at]))
   })
 
   scored.sharpen(free, known, options, sharpness)
@@ -62,6 +62,12 @@ pub fn Masses.score(edit self, take free: Region, known: [Int?], options: Option
   scored
 }
 
+// About the least that a label's true chances in a region could add up to.
+fn least_sum(column: Settled) -> F64 {
+  sum = math.sum_of(column.values, chance => chance.rounded)
+  max(sum - column.progress.error * F64(column.values.size), 0.0)
+}
+
 // The mass of each of a region's labels.
 pub fn Masses.in_region(self, scored: Scores) -> List<Mass> {
   scored.labels.map(label => @by_label[(@pieces[scored.nodes[0]], label)])
@@ -70,7 +76,7 @@ pub fn Masses.in_region(self, scored: Scores) -> List<Mass> {
 fn Mass.with_chances(self, column: Settled) -> Mass {
   error = if column.progress.is_converged { column.progress.error } else { F64.infinity() }
   Mass {
-    total: @total.plus(sum_of_numbers(column.values.map(as_chance))),
+    total: @total.plus(sum_of_chances(column.values)),
     error: @error + error * F64(column.values.size),
   }
 }
@@ -82,7 +88,7 @@ pub fn row(scored: Scores, masses: [Mass], position: Int, tolerance: Tolerance) 
   })
 
   // Chances that are far from converged can all be 0, and then they're left so.
-  total = sum_of_numbers(shares)
+  total = sum_of_chances(shares)
   if total.rounded > 0.0 {
     for edit share in shares { share = as_chance(share.over(total)) }
   }
@@ -103,10 +109,10 @@ pub fn row(scored: Scores, masses: [Mass], position: Int, tolerance: Tolerance) 
 }
 
 // A score that isn't a number is left out, so that it doesn't spoil the others.
-fn sum_of_numbers(terms: [Wide]) -> Wide {
+fn sum_of_chances(terms: [Wide]) -> Wide {
   var sum = Wide(0.0)
   for term in terms {
-    if not term.rounded.is_nan() { sum = sum.plus(term) }
+    if not term.rounded.is_nan() { sum = sum.plus(as_chance(term)) }
   }
 
   sum

@@ -53,7 +53,7 @@ pub fn fill_labels<Label: Key + Copy + Owned>(
   (known_ranks, labels) = rank_known(network, known)
   (ranked, is_converged) = match scoring {
     :plain => guess_ranks(network, known_ranks, options)
-    :balanced => first_places(order_ranks(network, known_ranks, options, scoring))
+    :balanced => first_places(order_ranks(network, known_ranks, options, scoring, 1))
   }
 
   guesses = ranked.map(found => found.map(guess => Guess {

@@ -27,19 +27,36 @@ pub fn Ranking.new(scores: [Wide], tolerance: Tolerance) -> Ranking {
     ranking.highest[width + at] = if score.rounded.is_nan() { not_a_number } else { score }
   }
 
-  for item in reverse 1..width { ranking.update(item) }
+  for item in reverse 1..width {
+    ranking.highest[item] = higher(ranking.highest[2 * item], ranking.highest[2 * item + 1])
+  }
+
   ranking
 }
 
 // The label that wins among those left. There has to be one.
 pub fn Ranking.winner(self) -> Int {
-  @first_where(score => @highest[1].minus(score).rounded <= @tolerance)
+  highest = @highest[1]
+  @first_where(score => {
+    margin = @rough_margin(highest, score)
+    if margin.abs() > roughness { margin > 0.0 } else { highest.minus(score).rounded <= @tolerance }
+  })
 }
+
+// How far a score is above the edge of the tie. Plain floats are much faster, and usually enough.
+fn Ranking.rough_margin(self, highest: Wide, score: Wide) -> F64 {
+  @tolerance - (highest.rounded - score.rounded)
+}
+
+// A rough margin is off by less than this.
+const roughness = 1e-15
 
 // Two labels that are equal on paper can get scores on either side of the edge of a tie, and then
 // the later one wins. So this starts from the winner, and passes over each label that's less than
 // `blur` above an earlier one. It returns none if that leaves no label that's tied for the lead.
 pub fn Ranking.safe_winner(self, winner: Int, blur: F64) -> Int? {
+  if @rough_margin(@highest[1], @highest[@width() + winner]) > blur + roughness { return winner }
+
   var label = winner
   loop {
     own = @highest[@width() + label]
@@ -52,11 +69,12 @@ pub fn Ranking.safe_winner(self, winner: Int, blur: F64) -> Int? {
 }
 
 pub fn Ranking.remove(edit self, label: Int) {
-  var item = @width() + label
+  var item = @width() + label, highest = absent
   @highest[item] = absent
   while item > 1 {
+    highest = higher(highest, @highest[item ^ 1])
     item /= 2
-    @update(item)
+    @highest[item] = highest
   }
 }
 
@@ -64,7 +82,7 @@ pub fn Ranking.remove(edit self, label: Int) {
 fn Ranking.first_where(self, is_enough: fn(Wide) -> Bool) -> Int {
   var item = 1
   while item < @width() {
-    item = if is_enough(@highest[2 * item]) { 2 * item } else { 2 * item + 1 }
+    item = 2 * item + if is_enough(@highest[2 * item]) { 0 } else { 1 }
   }
 
   item - @width()
@@ -78,10 +96,6 @@ fn Ranking.highest_before(self, label: Int) -> Wide {
   }
 
   found
-}
-
-fn Ranking.update(edit self, item: Int) {
-  @highest[item] = higher(@highest[2 * item], @highest[2 * item + 1])
 }
 
 fn higher(a: Wide, b: Wide) -> Wide {

@@ -2,7 +2,7 @@
 // converge or takes too many iterations. An argument sets the number of nodes.
 
 import random
-import resistors { Edge, Network }
+import resistors { Edge, Network, Scoring }
 
 // A rocky plate's conductances range over 12 powers of ten. A tangle is linked at random, and hubs
 // are what you get when new nodes link to popular ones.
@@ -58,9 +58,38 @@ fn measure_plate(size: Int) {
   if not ohms.is_near(0.5, 2.0 / F64(size)) { fail WrongAnswer {} }
 
   start = Clock.monotonic()
-  guesses = resistors.fill_labels(plate, [(0, 'a'), (middle, 'b'), (size - 1, 'c')]).or_fail()
+  known: [(Int, Char); 3] = [(0, 'a'), (middle, 'b'), (size - 1, 'c')]
+  guesses = resistors.fill_labels(plate, known).or_fail()
   Console.print("three labels on a plate: {seconds_since(start)}")
   if guesses[1]?.label != 'a' or guesses[middle + 1]?.label != 'b' { fail WrongAnswer {} }
+
+  for scoring in Scoring.all {
+    start = Clock.monotonic()
+    rankings = resistors.rank_labels(plate, known, scoring: scoring).or_fail()
+    Console.print("{scoring} rankings on a plate: {seconds_since(start)}")
+    if rankings[1].map(guess => guess.label) != ['a', 'b', 'c'] { fail WrongAnswer {} }
+  }
+}
+
+// Each piece is a path of three nodes, whose ends have labels that no other piece has. A score for
+// every label at every node wouldn't fit in memory.
+fn rank_small_pieces(count: Int) {
+  var edges = List<Edge>(), known = List<(Int, Int)>()
+  for first in 0..3 * count by 3 {
+    edges.push(Edge { from: first, to: first + 1, conductance: 1.0 })
+    edges.push(Edge { from: first + 1, to: first + 2, conductance: 2.0 })
+    known.extend([(first, first), (first + 2, first + 2)])
+  }
+
+  network = Network(3 * count, edges)
+  for scoring in Scoring.all {
+    start = Clock.monotonic()
+    rankings = resistors.rank_labels(network, known, scoring: scoring).or_fail()
+    Console.print("{scoring} rankings in {count} pieces: {seconds_since(start)}")
+    for first in 0..3 * count by 3 {
+      if rankings[first + 1].map(guess => guess.label) != [first + 2, first] { fail WrongAnswer {} }
+    }
+  }
 }
 
 fn main() {
@@ -86,4 +115,5 @@ fn main() {
   }
 
   measure_plate(size)
+  rank_small_pieces(100_000)
 }
