@@ -6,7 +6,7 @@
 
 import math
 import ./network { Network }
-import ./scores { Row, Scores, as_chance, blur_per_error, score_sharpness }
+import ./scores { Row, Scores, are_of, as_chance, blur_per_error, score_sharpness }
 import ./solver/region { Options, Region, Settled, Tolerance }
 import ./solver/wide { Wide }
 
@@ -42,6 +42,8 @@ const spare_sharpness = 100.0
 
 // Finds a region's chances, sharply enough to be balanced, and adds them to their labels' masses.
 pub fn Masses.score(edit self, take free: Region, known: [Int?], options: Options) -> Scores {
+  claim are_of(result.nodes, result.labels, old free, known)
+
   piece = @pieces[free.nodes[0]]
   var scored = Scores(edit free, known, options)
 

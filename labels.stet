@@ -24,9 +24,7 @@ pub fn fill_labels<Label: Key + Copy + Owned>(
   options: Options = Options {},
   scoring: Scoring = :plain,
 ) -> Outcome<List<Guess<Label>?>> fails Invalid {
-  claim succeeds == every (node, label) in known {
-    0 <= node < network.node_count() and every pair in known { pair.0 != node or pair.1 == label }
-  }
+  claim succeeds == are_consistent(known, network)
 
   // A known node keeps its label.
   claim if succeeds and result is :converged(found) | :unconverged(found) {
@@ -74,6 +72,11 @@ fn rank_known<Label: Key + Copy + Owned>(
   network: Network,
   known: [(Int, Label)],
 ) -> (List<Int?>, List<Label>) fails Invalid {
+  claim succeeds == are_consistent(known, network)
+  claim if succeeds {
+    result.0.size == network.node_count() and are_ranked(known, result.0, result.1)
+  }
+
   var ranks = Map<Label, Int>(), known_ranks = List<Int?>.filled(network.node_count(), none)
   for at, (node, label) in known {
     invariant every position, entry in ranks.entry_list() { entry.value == position }
@@ -194,6 +197,13 @@ spec fn has_only(lead: Lead, labels: [Int], is_converged: Bool) -> Bool {
 spec fn are_chances<Label: Owned>(guesses: [Guess<Label>?]) -> Bool {
   every maybe in guesses {
     if maybe is some(guess) { 0.0 <= guess.confidence <= 1.0 }
+  }
+}
+
+// Each known node exists, and is given just one label.
+spec fn are_consistent<Label: Exact>(known: [(Int, Label)], network: Network) -> Bool {
+  every (node, label) in known {
+    0 <= node < network.node_count() and every pair in known { pair.0 != node or pair.1 == label }
   }
 }
 

@@ -25,6 +25,8 @@ pub data Row { scores: List<Wide>, blur: F64, is_converged: Bool }
 
 // `known` has the rank of each known node's label.
 pub fn Scores.new(edit free: Region, known: [Int?], options: Options) -> Scores {
+  claim are_of(result.nodes, result.labels, old free, known)
+
   labels = Set.of(border_ranks(free, known)).keys().sorted()
   nothing = List.filled(free.nodes.size, Wide(0.0))
   columns = labels.map(label => free.settle(held_for(label, free, known), nothing, options))
@@ -33,6 +35,8 @@ pub fn Scores.new(edit free: Region, known: [Int?], options: Options) -> Scores 
 
 // `sharpness` has one for each label.
 pub fn Scores.sharpen(edit self, free: Region, known: [Int?], options: Options, sharpness: [F64]) {
+  claim @nodes == old @nodes and @labels == old @labels
+
   nothing = List.filled(free.nodes.size, Wide(0.0))
   for at, label in @labels {
     free.sharpen(edit @columns[at], held_for(label, free, known), nothing, options, sharpness[at])
@@ -65,4 +69,11 @@ fn held_for(label: Int, free: Region, known: [Int?]) -> List<F64> {
 // A score can stray past 0 or 1 by its error, and a chance can't.
 pub fn as_chance(score: Wide) -> Wide {
   if 0.0 <= score.rounded <= 1.0 { score } else { Wide(score.rounded.clamp(0.0, 1.0)) }
+}
+
+// These are the region's nodes, and labels from its border. There's one if it has a border.
+pub spec fn are_of(nodes: [Int], labels: [Int], free: Region, known: [Int?]) -> Bool {
+  nodes == free.nodes and (labels.size > 0 or free.border.size == 0) and every label in labels {
+    any node in free.border { 0 <= node < known.size and known[node] == label }
+  }
 }
