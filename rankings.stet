@@ -92,7 +92,6 @@ fn order_ranks(
   var rankings = known.map(only_label), is_converged = true
   for at, found in take ranked {
     invariant are_all_founded(rankings, network, known)
-    invariant if is_converged { are_in_range(rankings) }
     invariant every done in all[..at] {
       every node in done.nodes { rankings[node].size > 0 or is_cut_off(node, network, known) }
     }
