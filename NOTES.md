@@ -1,7 +1,11 @@
 # Notes
 
 ## Open questions
-None.
+1. May plain filling change its answer, where it picks the later of two labels that are equal on paper?
+   It can do so if both are almost exactly one tolerance below the highest, as with 1/4, 1/4 and 1/2 at a
+   tolerance of 0.25, since their errors can leave just one of them tied. Existing calls are to keep their
+   answers, and a ranking has to begin with filling's, so no plain ranking can then meet rule 9. For now
+   filling keeps its answer and stays converged, and the plain ranking is marked unconverged.
 
 ## Rules that always hold
 1. The values that I fixed come back unchanged, whether or not the result converged.
@@ -16,7 +20,8 @@ None.
    over another that's listed earlier.
 8. No label wins whose score is more than the tolerance below the highest.
 9. In a converged answer, plain or balanced, every score is from 0 to 1 and within the tolerance of the
-   true one, and labels that are equal on paper come in the order that they're listed.
+   true one, and labels that are equal on paper come in the order that they're listed. Question 1 has
+   the one exception.
 10. A ranking begins with the very label and confidence that filling gives for the same request.
 11. Nothing in one connected piece changes the scores in another.
 
@@ -42,9 +47,13 @@ None.
 - A node's ranking has exactly the labels that a walk from it could meet first, once each. Each place
   goes to the label that would win among those left, and the scores aren't scaled again. A known node
   has just its own label, at 1, and a node with no route to a known one has none.
+- Rule 9 outranks the rule for ties. For a balanced winner, and for a ranking's later places, a tied label
+  is passed over if one that's listed earlier and isn't tied is too close to it to tell apart. If that
+  would leave no tied label, the answer is unconverged.
 - A balanced answer is converged only if the balanced scores are accurate, however unequal the masses.
 - An unconverged answer picks and ranks labels by the same rules, on the scores that it has. Scores that
-  aren't numbers come last, in the order that their labels are listed.
+  aren't numbers come last, in the order that their labels are listed. They add nothing to a mass, or
+  to the sum that a node's balanced scores are scaled by. If that sum is 0, the scores stay 0.
 - A node may be given the same fixed value or label twice.
 - Fixed or labeled nodes cut a network into regions. The tolerance and `max_iterations` apply to each
   region, and to each label, and a solution's `iterations` is the total. A label's scores that converge

@@ -2,7 +2,7 @@
 
 A Stet package that treats a network's edges as conductors. Fix the values at some nodes, or inject
 flow there, and it finds every node's value and every edge's flow. It also measures the effective
-resistance between two nodes, and fills in unknown labels from a few known ones.
+resistance between two nodes, and fills in unknown labels from a few known ones, or ranks them.
 
 Add it to a program with `stet add DIR local/resistors`, where DIR is this folder.
 
@@ -41,7 +41,8 @@ demo/main.stet has a Wheatstone bridge, a refusal and a small social network.
 |-|-|
 | `solve(network, fixed, injected, options)` | `values` by node, `flows` by edge (positive from `from` to `to`), and the `residual`, which bounds the imbalance at every node that isn't fixed |
 | `resistance(network, from, to, options)` | The effective resistance, which is infinite if no route joins the two |
-| `fill_labels(network, known, options)` | For each node, the label that a random walk from it is likeliest to meet first, and that chance. A tie goes to the label that's listed first. It's none if there's no route to a known node |
+| `fill_labels(network, known, options, scoring)` | For each node, the label that a random walk from it is likeliest to meet first, and that chance. With `scoring: :balanced`, it goes by balanced scores instead. A tie goes to the label that's listed first. It's none if there's no route to a known node |
+| `rank_labels(network, known, options, scoring)` | For each node, all the labels that a walk from it could meet first, in order, each with its score. The first is the one that `fill_labels` gives. It's empty if there's no route to a known node |
 
 Each answer comes as `:converged(answer)` or `:unconverged(answer)`. `or_fail()` takes a converged
 one or fails with `Unconverged`, and `best_effort()` takes either. An unconverged answer may be far
@@ -55,7 +56,7 @@ within the tolerance of their range. These may not converge:
   the common part from the fixed values first.
 - Flows that overflow or underflow a float.
 
-A label is tied for the lead at a node if its score, the chance that was computed for it, is within the
+A label is tied for the lead at a node if the score that was computed for it is within the
 tolerance of the highest there. That's a plain difference, so with a tolerance of 0.02 and scores of
 0.32, 0.333 and 0.347, just the last two are tied. Of those, the one that first appears in `known` wins,
 and the confidence is its own score. However loose the tolerance, a label can't win where a walk could
@@ -71,6 +72,52 @@ Injections only have to add up to 0 to within an allowance for rounding, which N
 can't set. It can hide a real imbalance, which then shows in the residual. Along a path of three nodes,
 1e40, 1 and -1e40 are accepted, and converge with a residual of 1.
 
+## Balancing and ranking labels
+
+Plain scores are chances, so a label that has more known nodes, or better-connected ones, can take
+nearly everything. Balancing makes up for that. A label's mass is the sum of its chances over a
+connected piece, where each known node counts once. At each node, each label's chance is divided by its
+mass, and the results are scaled to add up to 1.
+
+```stet
+import local/resistors { Edge, Network }
+
+fn main() {
+  network = Network(5, [
+    Edge { from: 0, to: 1, conductance: 3.0 },
+    Edge { from: 1, to: 2, conductance: 2.0 },
+    Edge { from: 0, to: 3, conductance: 1.0 },
+    Edge { from: 3, to: 4, conductance: 1.0 },
+  ])
+  known: List<(Int, Text)> = [(0, "A"), (2, "B")]
+
+  for guess in resistors.rank_labels(network, known).or_fail()[1] {
+    Console.print("{guess.label} {guess.confidence.to_fixed(2)}")  // A 0.60, and then B 0.40
+  }
+
+  // A's mass is 3.6, and B's is 1.4.
+  if resistors.fill_labels(network, known, scoring: :balanced).or_fail()[1] is some(guess) {
+    Console.print("{guess.label} {guess.confidence.to_fixed(2)}")  // B 0.63
+  }
+
+  for guess in resistors.rank_labels(network, known, scoring: :balanced).or_fail()[1] {
+    Console.print("{guess.label} {guess.confidence.to_fixed(2)}")  // B 0.63, and then A 0.37
+  }
+}
+```
+
+**A balanced score isn't a chance.** Balancing treats the labels as if their groups were about the same
+size, so plain scores can do better when many nodes are known and the groups differ much in size.
+
+Each place in a ranking goes to the label that would win among those left, and the scores aren't scaled
+again. Ties go by the order in `known`, so a later place's score can be up to the tolerance higher.
+Scores that aren't numbers come last. These may be unconverged where plain filling converges:
+- A balanced answer, if the limit on iterations is tight or the tolerance is near the solver's precision.
+  Dividing by a small mass magnifies errors, so it needs sharper chances.
+- A plain ranking, if filling's winner can't be told from a label that's listed earlier. That takes two
+  equal scores that are almost exactly one tolerance below the highest, so it's met with a loose
+  tolerance, and a slightly different one usually avoids it. NOTES.md has more.
+
 ## How it works
 
 Parallel links, links in series and dead ends are removed exactly. What's left is solved by conjugate
@@ -81,13 +128,18 @@ With a million nodes, on one core, test/large.stet took 0.5 s for a chain, 6 s f
 21 s for three million random edges, in at most 1.1 GB. Each resistance takes one such solve, and so
 does each label, so the time for labels is their number times the network's size. If a label's scores
 converge with little to spare, they're refined further, so that their errors don't decide a tie. That
-may take up to `max_iterations` more, and never changes whether the answer converges.
+may take up to `max_iterations` more, and never changes whether plain filling converges.
+
+A ranking or a balanced answer keeps a score for each label that a node could meet first, and a label
+still gets at most twice `max_iterations`. With a few labels, they took 1.1 to 2 times as long as plain
+filling, and 100,000 small pieces with labels of their own took 0.15 s. With 100 to 1,000 labels in one
+region they took up to 2.6 times as long, and 3.2 for a balanced ranking of 500 labels on a tree.
 
 ## What's proved
 
 These hold for every call that returns or fails, converged or not, unless they say otherwise. A route
 is a chain of edges whose conductances aren't 0. Input is refused as `Invalid` exactly when it's
-invalid, by each of the three calls and by `Network`, and `or_fail()` takes only a converged answer.
+invalid, by each of the four calls and by `Network`, and `or_fail()` takes only a converged answer.
 
 Of `solve`:
 - Fixed values come back unchanged.
@@ -112,14 +164,19 @@ Of `resistance`:
   by the first check below.
 - From a node to itself, it's 0.
 
-Of `fill_labels`:
+Of `fill_labels`, plain or balanced:
 - A known node keeps its label, with a confidence of 1.
 - A node has a label exactly when it has a route to a known node, and it has a route to one that was
   given that label.
-- Of the scores that are compared at a node, the winner's is within the tolerance of the highest, and
+- For plain scores only: of the scores that are compared at a node, the winner's is within the tolerance of the highest, and
   that of no label ranked before it is. Scores that aren't numbers are passed over. Computing and
   subtracting the scores, ranking the labels by their first appearance, and handing each to that
   comparison and its winner back are only tested.
+
+Of `rank_labels`, plain or balanced:
+- A known node has just its own label, with a score of 1.
+- A node's ranking is empty exactly when it has no route to a known node. For each label in it, the node
+  has a route to one that was given that label.
 
 ### Checked on every call
 The code tests these of its own answer, and it's proved that one which fails is marked unconverged.
@@ -129,24 +186,30 @@ The code tests these of its own answer, and it's proved that one which fails is 
 - Each flow is its edge's conductance times the drop in the returned values, to within rounding:
   5 × 2^-52 of the larger value, and a few of the smallest floats for underflow. That says little of
   a conductor so good that its ends round to the same value. Its flow still has to balance.
-- A label's confidence is a number from 0 to 1.
+- A label's confidence, and each score in a ranking, is a number from 0 to 1.
 
 ### Where the proofs stop
 - Each sum above is `math.exact_sum`'s, which is trusted to round only once.
-- `fill_labels`, `or_fail` and `best_effort` are generic, and are proved only for `Int`.
+- `fill_labels`, `rank_labels`, `or_fail` and `best_effort` are generic, and are proved only for `Int`.
   A program that relies on those claims for its own types has to prove them.
 - Nothing is proved of the solver's arithmetic. A solver that never converged would keep all of the
   claims.
 
 ### Only tested
-- That the solver converges, and that `solve` keeps to `max_iterations`.
+- That the solver converges, that `solve` keeps to `max_iterations`, and that a label keeps to twice
+  that.
 - That converged values, flows, resistances and confidences are within the tolerance of the true ones,
   and that a node's label is tied for its likeliest. They're compared with a solver in exact arithmetic, on
   drawn networks of up to 15 nodes, with numbers of either sign and pieces that have no fixed value.
   Larger ones are compared with a plain dense solver, or with known results.
 - That labels which are equal on paper are found to be tied in a converged answer. That rests on the
   solver's estimate of its error, so it aims for a 64th of the tolerance in each score.
-- That a label never wins where a walk could never meet it first.
+- That a label never wins where a walk could never meet it first, and that a ranking has exactly the
+  labels that a walk could, once each.
+- The masses, the balanced scores and their winner, and the order of a ranking. That includes that
+  converged scores are within the tolerance of the true ones, and that labels which are equal on paper
+  come in the order that they're listed. Both rest on the solver's estimate of its error.
+- That a ranking begins with what filling gives, and that no piece changes the scores in another.
 - That where a piece's injections balance only to within rounding, the leftover comes off its largest.
 - That an unconverged solution's flows match its values, where nothing has overflowed.
 - Which node or edge an `Invalid` names.

@@ -1,4 +1,4 @@
-// Uses each of the package's three calls on a small network.
+// Solves, measures and labels some small networks.
 
 import resistors { Edge, Network, Unbalanced }
 

@@ -10,7 +10,7 @@ pub type Tolerance = F64 where 0.0 < it < 1.0
 
 pub data Options {
   // The error that's allowed, as a fraction of the flow through the network and of its range of
-  // values. Labels whose chances differ by no more than this are tied.
+  // values. Labels whose scores differ by no more than this are tied.
   tolerance: Tolerance = 1e-10,
   // The most iterations to spend on any one region, for any one label. A label's scores that
   // converge within them may get as many again, to tell its ties from its leads.
