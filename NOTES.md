@@ -1,11 +1,10 @@
 # Notes
 
 ## Open questions
-1. May plain filling change its answer, where it picks the later of two labels that are equal on paper?
-   It can do so if both are almost exactly one tolerance below the highest, as with 1/4, 1/4 and 1/2 at a
-   tolerance of 0.25, since their errors can leave just one of them tied. Existing calls are to keep their
-   answers, and a ranking has to begin with filling's, so no plain ranking can then meet rule 9. For now
-   filling keeps its answer and stays converged, and the plain ranking is marked unconverged.
+1. What should a reference node do in a piece that has a fixed value? Making it read 0 would change the
+   fixed values (rule 1) or the flows (rule 12), and refusing the piece would break rule 4. For now it's an
+   ordinary node there. The piece gets the answer that it would get without it, and it isn't listed in
+   `grounded`, even if it's fixed at 0.
 
 ## Rules that always hold
 1. The values that I fixed come back unchanged, whether or not the result converged.
@@ -20,15 +19,24 @@
    over another that's listed earlier.
 8. No label wins whose score is more than the tolerance below the highest.
 9. In a converged answer, plain or balanced, every score is from 0 to 1 and within the tolerance of the
-   true one, and labels that are equal on paper come in the order that they're listed. Question 1 has
-   the one exception.
+   true one, and labels that are equal on paper come in the order that they're listed. The one exception
+   is plain filling, where two equal labels lie at the very edge of a tie below a higher one, as 1/4, 1/4
+   and 1/2 do at a tolerance of 0.25. It may pick the later one and stay converged, since that's still
+   tied for the lead. The plain ranking is then unconverged.
 10. A ranking begins with the very label and confidence that filling gives for the same request.
 11. Nothing in one connected piece changes the scores in another.
+12. In a converged answer, the choice of reference changes no flow, and no difference between two values
+    in one piece, beyond what the tolerance allows.
+13. A call with no reference nodes gets exactly the answer that it got before there were any, and a piece
+    that has none gets the same values.
 
 ## Other rules
 - An edge with a conductance of 0, or from a node to itself, carries no flow and connects nothing.
-- A piece that has no fixed value and whose injections balance has its lowest node put at 0, and the
-  solution lists that node in `grounded`.
+- A piece that has no fixed value and whose injections balance has one node put at exactly 0, converged or
+  not, and its other values are measured from that. It's the first of the caller's `references` that's in
+  the piece, or else its lowest node. The solution lists those nodes in `grounded`, in ascending order.
+- A piece's later references are ordinary nodes, and a node may be listed twice. One that the network
+  doesn't have is refused as invalid, wherever it is in the list, and even if a piece is unbalanced too.
 - A piece's injections may be off by as much as rounding could explain: the number of them that aren't
   0, times 2^-52, times the sum of their sizes. Whole numbers whose sizes add up to less than 2^53 get
   no allowance, since floats add them exactly. Callers don't set it, and it can hide a real imbalance.
@@ -55,11 +63,12 @@
   aren't numbers come last, in the order that their labels are listed. They add nothing to a mass, or
   to the sum that a node's balanced scores are scaled by. If that sum is 0, the scores stay 0.
 - A node may be given the same fixed value or label twice.
-- Fixed or labeled nodes cut a network into regions. The tolerance and `max_iterations` apply to each
-  region, and to each label, and a solution's `iterations` is the total. A label's scores that converge
-  within the limit may get as many iterations again and no more, which rules 7 and 9 need.
-- A ranking or a balanced answer takes at most about twice as long as plain filling. It may keep a score
-  for each label that a node could meet first, and for no other.
+- Fixed, grounded or labeled nodes cut a network into regions. The tolerance and `max_iterations` apply to
+  each region, and to each label, and a solution's `iterations` is the total. A label's scores that
+  converge within the limit may get as many iterations again and no more, which rules 7 and 9 need.
+- A ranking or a balanced answer may take as long as README.md says: about twice as long as plain filling
+  with a few labels, and about 3.2 times with hundreds. It may keep a score for each label that a node
+  could meet first, and for no other.
 - The solver needn't reach every network. What's beyond it is marked unconverged, and README.md says
   what that is. Each label may cost a solve.
 - The same input always gets the same answer.
