@@ -1,5 +1,5 @@
-// The values that are fixed and the flows that are injected, and whether they leave a network with
-// an answer.
+// The values that are fixed, the flows that are injected and the nodes to measure from, and whether
+// they leave a network with an answer.
 
 part proofs/conditions
 
@@ -7,10 +7,13 @@ import math
 import ./network { Invalid, Network }
 import ./solver/wide { Wide }
 
-// Each list has an item for each node.
 pub type Conditions {
+  // These two have an item for each node.
   pub readonly fixed: List<F64?>,
   pub readonly injected: List<List<F64>>,
+  pub readonly references: List<Int>,
+  // Where each reference is first listed.
+  reference_positions: Map<Int, Int>,
   // The caller's own lists, so that claims can be about those.
   pub readonly fixed_pairs: ProofOnly<List<(Int, F64)>>,
   pub readonly injected_pairs: ProofOnly<List<(Int, F64)>>,
@@ -18,19 +21,26 @@ pub type Conditions {
   claim holds_exactly(@fixed, @fixed_pairs)
   claim every node, flows in @injected { identical(flows, injected_at(@injected_pairs, node)) }
 
-pub fn Conditions.new(network: Network, fixed: [(Int, F64)], injected: [(Int, F64)]) -> Conditions
-    fails Invalid {
-  claim succeeds == are_valid(network.node_count(), fixed, injected)
+pub fn Conditions.new(
+  network: Network,
+  fixed: [(Int, F64)],
+  injected: [(Int, F64)],
+  references: [Int] = [],
+) -> Conditions fails Invalid {
+  claim succeeds == are_valid(network.node_count(), fixed, injected, references)
   claim if succeeds {
     result.fixed.size == network.node_count()
       and result.injected.size == network.node_count()
       and identical(result.fixed_pairs, fixed)
       and identical(result.injected_pairs, injected)
+      and result.references == references
   }
 
   Conditions {
     fixed: values_by_node(network, fixed),
     injected: flows_by_node(network, injected),
+    references,
+    reference_positions: first_positions(network, references),
     fixed_pairs: proof_only(fixed),
     injected_pairs: proof_only(injected),
   }
@@ -85,6 +95,16 @@ fn flows_by_node(network: Network, injected: [(Int, F64)]) -> List<List<F64>> fa
   flows
 }
 
+fn first_positions(network: Network, nodes: [Int]) -> Map<Int, Int> fails Invalid {
+  var positions = Map<Int, Int>()
+  for at, node in nodes {
+    network.check_node(node)
+    if not positions.has(node) { positions[node] = at }
+  }
+
+  positions
+}
+
 // A connected piece of a network, with its nodes in order and the net flow that's injected into it.
 pub data Piece { nodes: List<Int>, net_injection: F64 }
 
@@ -104,7 +124,7 @@ Unbalanced is Shown {
 
 // What gives the pieces that have no fixed value exactly one answer.
 pub data Grounding {
-  // The lowest node of each. Its values could all be shifted alike, so one has to be chosen.
+  // A node of each, in order. Its values could all be shifted alike, so one has to be chosen.
   nodes: List<Int>,
   // For each that balances only to within rounding, a node and the net injection to give it
   // instead.
@@ -131,7 +151,9 @@ pub fn Conditions.grounding(self, network: Network) -> Grounding fails Unbalance
       and every piece in refusal.pieces { has_true_net(piece, @injected_pairs) }
   }
 
-  claim if succeeds { are_grounds(result.nodes, network, @fixed_pairs) }
+  claim if succeeds {
+    are_grounds(result.nodes, network, @fixed_pairs, @references)
+  }
 
   var grounded = List<Int>(), corrections = List<(Int, Wide)>(), refused = List<Piece>()
   pieces = network.pieces(List.filled(network.node_count(), false))
@@ -143,19 +165,18 @@ pub fn Conditions.grounding(self, network: Network) -> Grounding fails Unbalance
       }
     }
 
-    invariant is_ascending(grounded) and are_in_order(refused)
+    invariant are_in_order(refused)
     invariant every later in at..pieces.size {
-      (every node in grounded { node < pieces[later][0] })
-        and every piece in refused { piece.nodes[0] < pieces[later][0] }
+      every piece in refused { piece.nodes[0] < pieces[later][0] }
     }
 
     invariant every node in grounded {
-      0 <= node < network.node_count() and is_ground(network, node, @fixed_pairs)
+      0 <= node < network.node_count() and is_ground(network, node, @fixed_pairs, @references)
     }
 
     invariant refused.size > 0 or every done in pieces[..at] {
       every node in done {
-        grounded.has(node) or not is_ground(network, node, @fixed_pairs)
+        grounded.has(node) or not is_ground(network, node, @fixed_pairs, @references)
       }
     }
 
@@ -165,7 +186,7 @@ pub fn Conditions.grounding(self, network: Network) -> Grounding fails Unbalance
     flows = nodes.flat_map(node => @injected[node])
     prove identical(flows, nodes.flat_map(node => injected_at(@injected_pairs, node)))
     if is_balanced(flows) {
-      grounded.push(nodes[0])
+      grounded.push(@first_reference(nodes) else nodes[0])
       if math.exact_sum(flows) != 0.0 { corrections.push(@correction(nodes)) }
     } else {
       refused.push(Piece { nodes, net_injection: math.exact_sum(flows) })
@@ -174,7 +195,14 @@ pub fn Conditions.grounding(self, network: Network) -> Grounding fails Unbalance
 
   proof pieces_are_apart(network, refused)
   if not refused.is_empty() { fail Unbalanced { pieces: refused } }
+  grounded.sort()
   Grounding { nodes: grounded, corrections }
+}
+
+// The first listed of the references that are among these nodes.
+fn Conditions.first_reference(self, nodes: [Int]) -> Int? {
+  first = try nodes.filter_map(node => @reference_positions.get(node)).min()
+  @references[first]
 }
 
 // Has the node with a piece's largest injection take out exactly what its other nodes put in. What
@@ -223,9 +251,15 @@ fn is_balanced(flows: [F64]) -> Bool {
 }
 
 // Every node exists, every number is finite, and no node is fixed to two values.
-pub spec fn are_valid(node_count: Int, fixed: [(Int, F64)], injected: [(Int, F64)]) -> Bool {
+pub spec fn are_valid(
+  node_count: Int,
+  fixed: [(Int, F64)],
+  injected: [(Int, F64)],
+  references: [Int],
+) -> Bool {
   (every (node, value) in fixed { 0 <= node < node_count and value.is_finite() })
     and (every (node, flow) in injected { 0 <= node < node_count and flow.is_finite() })
+    and (every node in references { 0 <= node < node_count })
     and every a in fixed {
       every b in fixed { a.0 != b.0 or a.1 == b.1 }
     }
@@ -278,18 +312,32 @@ pub spec fn has_true_net(piece: Piece, injected: [(Int, F64)]) -> Bool {
   flows.size <= 1 << 48 and identical(piece.net_injection, math.exact_sum(flows))
 }
 
-// These are, in order, the lowest nodes of exactly the pieces that have no fixed value.
-pub spec fn are_grounds(nodes: [Int], network: Network, fixed: [(Int, F64)]) -> Bool {
+// These are, in order, the nodes to measure from in exactly the pieces that have no fixed value.
+pub spec fn are_grounds(
+  nodes: [Int],
+  network: Network,
+  fixed: [(Int, F64)],
+  references: [Int],
+) -> Bool {
   is_ascending(nodes)
     and (every node in nodes { 0 <= node < network.node_count() })
-    and every node in 0..network.node_count() { nodes.has(node) == is_ground(network, node, fixed) }
+    and every node in 0..network.node_count() {
+      nodes.has(node) == is_ground(network, node, fixed, references)
+    }
 }
 
-// No route leads from this node to a lower one, or to one that's fixed.
-spec fn is_ground(network: Network, node: Int, fixed: [(Int, F64)]) -> Bool {
+// No route leads from this node to one that should be chosen over it, or to one that's fixed.
+spec fn is_ground(network: Network, node: Int, fixed: [(Int, F64)], references: [Int]) -> Bool {
   every other in 0..network.node_count() {
-    if network.are_joined(node, other) { node <= other and not is_fixed(fixed, other) }
+    if network.are_joined(node, other) {
+      precedence(node, references) <= precedence(other, references) and not is_fixed(fixed, other)
+    }
   }
+}
+
+// References come first, in the order that they're listed, and then the other nodes by number.
+spec fn precedence(node: Int, references: [Int]) -> Int {
+  references.find(node) else (references.size + node)
 }
 
 // Injections balance if they're all 0, or if they go both ways and their sum is no more than the

@@ -44,18 +44,23 @@ pub data Solution {
   residual: F64,
   // The flow that passes through the nodes that aren't fixed, to judge the residual by.
   throughput: F64,
-  // The lowest node of each piece that had no fixed value. It was given the value 0.
+  // In ascending order, the node that was given the value 0 in each piece that had no fixed value.
+  // That's the piece's reference, or else its lowest node.
   grounded: List<Int>,
   // This is 0 if simplifying the series and parallel links was enough.
   iterations: Size,
 }
 
 // `fixed` and `injected` pair a node with its value, or with a flow into it from outside.
+//
+// A piece that has no fixed value is measured from the first of its nodes in `references`, or else
+// from its lowest. In a piece that has one, a reference is an ordinary node.
 pub fn solve(
   network: Network,
   fixed: [(Int, F64)] = [],
   injected: [(Int, F64)] = [],
   options: Options = Options {},
+  references: [Int] = [],
 ) -> Outcome<Solution> fails Invalid | Unbalanced {
   // Fixed values come back unchanged.
   claim if succeeds and result is :converged(found) | :unconverged(found) {
@@ -110,13 +115,15 @@ pub fn solve(
     }
   }
 
-  // The lowest node of each piece that has no fixed value is put at 0, and is listed as grounded.
+  // Each piece that has no fixed value has its first reference, or else its lowest node, put at 0
+  // and listed as grounded.
   claim if succeeds and result is :converged(found) | :unconverged(found) {
-    conditions.are_grounds(found.grounded, network, fixed)
+    conditions.are_grounds(found.grounded, network, fixed, references)
       and every node in found.grounded { found.values[node] == 0.0 }
   }
 
-  claim (fails Invalid(_)) == not conditions.are_valid(network.node_count(), fixed, injected)
+  claim (fails Invalid(_))
+    == not conditions.are_valid(network.node_count(), fixed, injected, references)
 
   // Each piece that's listed is a whole one, and deserves to be refused.
   claim if fails Unbalanced(refusal) {
@@ -138,7 +145,7 @@ pub fn solve(
       or conditions.is_in_sound_piece(network, node, fixed, injected)
   }
 
-  given = Conditions(network, fixed, injected)
+  given = Conditions(network, fixed, injected, references)
   grounding = given.grounding(network)
   settled = settle(network, given, grounding, options)
 

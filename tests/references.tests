@@ -1,0 +1,88 @@
+import resistors { Invalid, Options, Outcome, Piece, Solution, Unbalanced, solve }
+import ./shapes { are_near, grid, network_of }
+
+fn solve_path(references: [Int], fixed: [(Int, F64)] = []) -> Outcome<Solution> {
+  network = network_of(3, [(0, 1, 1.0), (1, 2, 0.5)])
+  solve(network, fixed, [(0, 3.0), (2, -3.0)], references: references)
+}
+
+test "values are measured from the reference, or else from the lowest node" {
+  cases: List<(List<Int>, List<F64>, Int)> = [
+    ([], [0.0, -3.0, -9.0], 0),
+    ([2], [9.0, 6.0, 0.0], 2),
+    ([1], [3.0, 0.0, -6.0], 1),
+  ]
+
+  for (references, values, ground) in cases {
+    solution = solve_path(references).or_fail()
+    expect solution.values == values and solution.grounded == [ground]
+    expect solution.flows == [3.0, 3.0]
+  }
+}
+
+test "a piece's reference is the first that's listed, and a node may be listed twice" {
+  expect solve_path([2, each(1, 2)]) == solve_path([2])
+  expect solve_path([1, 2]) == solve_path([1])
+  expect solve_path([2, 1, 2]) == solve_path([2])
+}
+
+test "an unknown reference is refused, wherever it's listed and whatever the pieces are like" {
+  expect solve_path([3]) fails Invalid.no_such_node(3)
+  expect solve_path([2, -1]) fails Invalid.no_such_node(-1)
+  expect solve_path([3], fixed: [(0, 1.0)]) fails Invalid.no_such_node(3)
+  expect solve(network_of(0, []), references: [0]) fails Invalid.no_such_node(0)
+  expect solve(network_of(1, []), injected: [(0, 1.0)], references: [1]) fails Invalid.no_such_node(
+    1
+  )
+}
+
+test "a bridge is measured from one of its middle nodes" {
+  bridge = network_of(4, [(0, 1, 1.0), (0, 2, 2.0), (1, 2, 1.0), (1, 3, 2.0), (2, 3, 1.0)])
+  solution = solve(bridge, injected: [(0, 7.0), (3, -7.0)], references: [2]).or_fail()
+  expect are_near(solution.values, [2.0, -1.0, 0.0, -3.0])
+  expect are_near(solution.flows, [3.0, 4.0, -1.0, 4.0, 3.0])
+}
+
+test "each piece has its own reference, and the grounded nodes stay in order" {
+  network = network_of(7, [(0, 5, 1.0), (1, 2, 2.0), (3, 4, 4.0), (2, 3, 0.0)])
+  injected = [(0, 2.0), (1, 2.0), (3, 2.0), (2, -2.0), (4, -2.0), (5, -2.0)]
+  solution = solve(network, injected: injected, references: [5, 2]).or_fail()
+  expect solution.values == [2.0, 1.0, 0.0, 0.0, -0.5, 0.0, 0.0]
+  expect solution.flows == [2.0, 2.0, 2.0, 0.0] and solution.grounded == [2, 3, 5, 6]
+}
+
+test "values near the reference keep their digits, however far off the lowest node is" {
+  network = network_of(4, [(0, 1, 1e-12), (1, 2, 1000.0), (2, 3, 1000.0)])
+  solution = solve(network, injected: [(0, 1.0), (3, -1.0)], references: [3]).or_fail()
+  expect solution.values[0].is_near(1e12, 1e3)
+  expect are_near(solution.values[1..], [0.002, 0.001, 0.0], 1e-12)
+  expect are_near(solution.flows, [1.0; 3])
+}
+
+test "what rounding leaves over doesn't drain into a weakly linked reference" {
+  network = network_of(4, [(0, 1, 1.0), (1, 2, 1.0), (2, 3, 1e-15)])
+  solution = solve(network, injected: [(0, 0.1), (1, 0.2), (2, -0.3)], references: [3]).or_fail()
+  expect are_near(solution.values, [0.4, 0.3, 0.0, 0.0])
+}
+
+test "a plate's reference reads exactly 0, whether or not it converged" {
+  (plate, injected) = (grid(100, (_, _) => 1.0), [(0, 1.0), (9999, -1.0)])
+  solution = solve(plate, injected: injected, references: [99]).or_fail()
+  corners = [0, 9900, 9999].map(node => solution.values[node])
+  expect are_near(corners, [2.9704151433, 0.0, -2.9704151433])
+  expect solution.values[99].bits() == 0 and solution.grounded == [99]
+
+  outcome = solve(plate, [], injected, Options { max_iterations: 0 }, [99])
+  expect outcome is :unconverged(rough) and rough.values[99].bits() == 0 and rough.grounded == [99]
+}
+
+test "in a piece that has a fixed value, a reference is an ordinary node" {
+  fixed = [(1, each(5.0, 0.0))]
+  expect solve_path([each(0..3)], fixed) == solve_path([], fixed)
+}
+
+test "a reference absorbs no flow, so an unbalanced piece is still refused" {
+  network = network_of(2, [(0, 1, 1.0)])
+  pieces = [Piece { nodes: [0, 1], net_injection: 1.0 }]
+  expect solve(network, injected: [(0, 1.0)], references: [each(0, 1)]) fails Unbalanced { pieces }
+}
