@@ -3,18 +3,19 @@ import random
 import resistors { Options, Solution, solve }
 import ./exact { Exact, solve_exactly }
 import ./model { Model }
-import ./shapes { network_of, random_edges }
+import ./shapes { are_near, network_of, random_edges }
 
 data Problem {
   size: Size,
   edges: List<(Int, Int, F64)>,
   fixed: List<(Int, F64)>,
   injected: List<(Int, F64)>,
+  references: List<Int> = [],
 }
 
 // Returns whether the problem converged, and if it did, expects its true answer.
 fn Problem.try_solving(self, options: Options = Options {}) -> Bool {
-  outcome = solve(network_of(@size, @edges), @fixed, @injected, options)
+  outcome = solve(network_of(@size, @edges), @fixed, @injected, options, @references)
   :converged(solution) = outcome else return false
 
   model = Model(@size, @edges)
@@ -22,7 +23,7 @@ fn Problem.try_solving(self, options: Options = Options {}) -> Bool {
   for node in 0..@size {
     piece = model.piece_of(node)
     if piece[0] != node or @fixed.any(pair => piece.has(pair.0)) { continue }
-    grounded.push(node)
+    grounded.push(@references.first_where(reference => piece.has(reference)) else node)
 
     // What's left over comes off the piece's largest injection, at the lowest node that has one.
     inside = @injected.filter(pair => piece.has(pair.0))
@@ -32,7 +33,7 @@ fn Problem.try_solving(self, options: Options = Options {}) -> Bool {
     }
   }
 
-  expect solution.grounded == grounded
+  expect solution.grounded == grounded.sorted()
   held = @fixed + grounded.map(node => (node, 0.0))
   exact = solve_exactly(@size, @edges, held, balanced.injected)
   balanced.expect_accurate(solution, exact, held.map(pair => pair.0), options.tolerance)
@@ -195,7 +196,8 @@ test "in each piece, what rounding leaves over comes off that piece's largest in
     injected.extend([(shuffled[0], a), (shuffled[1], b), (shuffled[2], -(a + b))])
   }
 
-  expect Problem { size: 4 * count, edges, fixed: [], injected }.try_solving()
+  problem = Problem { size: 4 * count, edges, fixed: [], injected }
+  expect problem.try_solving() and problem.with_references(seed).try_solving()
 }
 
 test "with few iterations or another tolerance, whatever is called converged is within it" (
@@ -204,6 +206,50 @@ test "with few iterations or another tolerance, whatever is called converged is 
   problem = random_problem(seed, 6.0)
   for max_iterations in [0, 2, 6] { _ = problem.try_solving(Options { max_iterations }) }
   for tolerance in [0.1, 1e-4, 1e-14] { expect problem.try_solving(Options { tolerance }) }
+}
+
+// Some pieces get several references and some none, and a node may be listed twice.
+fn Problem.with_references(self, seed: Int) -> Problem {
+  var rng = random.new(seed + 1)
+  Problem { ..self, references: List.filled_by(1 + rng.below(5), _ => rng.below(@size)) }
+}
+
+test "with references, up to 15 powers of ten converge to the true values and flows" (seed: u32) {
+  for decades in [1.0, 9.0, 15.0] {
+    expect random_problem(seed, decades).with_references(seed).try_solving()
+  }
+}
+
+test "with references, whatever is called converged has the true values and flows" (seed: u32) {
+  for (decades, given_decades) in [(40.0, 6.0), (30.0, 60.0), (610.0, 610.0)] {
+    _ = random_problem(seed, decades, given_decades).with_references(seed).try_solving()
+  }
+
+  problem = random_problem(seed, 6.0).with_references(seed)
+  for max_iterations in [0, 2, 6] { _ = problem.try_solving(Options { max_iterations }) }
+  for tolerance in [0.1, 1e-4, 1e-14] { expect problem.try_solving(Options { tolerance }) }
+}
+
+test "references change no flow and no difference, and nothing at all in other pieces" (seed: u32) {
+  Problem { size, edges, fixed, injected, references } =
+    random_problem(seed, 15.0).with_references(seed)
+  (network, model) = (network_of(size, edges), Model(size, edges))
+  before = solve(network, fixed, injected).or_fail()
+  after = solve(network, fixed, injected, references: references).or_fail()
+  expect are_near(after.flows, before.flows, 1e-10 * before.throughput)
+
+  for lowest in 0..size {
+    piece = model.piece_of(lowest)
+    if piece[0] != lowest { continue }
+    (old_values, new_values) =
+      (piece.map(node => before.values[node]), piece.map(node => after.values[node]))
+    if before.grounded.has(lowest) and references.any(node => piece.has(node)) {
+      range = (old_values.max() else 0.0) - (old_values.min() else 0.0)
+      expect are_near(new_values.map(value => value - new_values[0]), old_values, 1e-10 * range)
+    } else {
+      expect new_values == old_values
+    }
+  }
 }
 
 test "a small flow that's lost among huge ones at two nodes isn't passed over" {

@@ -53,10 +53,12 @@ test "a small network is solved or refused as the model says" (
   links: List<(Node, Node, Small)>,
   held: List<Node>,
   sources: List<(Node, Small)>,
+  chosen: List<Node>,
 ) {
   edges = links.map(((from, to, size)) => (Int(from), Int(to), F64(size.abs())))
   fixed = held.map(node => (Int(node), F64(node % 3) - 0.7))
   injected = sources.map(((node, flow)) => (Int(node), F64(flow)))
+  references = each(List<Int>(), chosen.map(node => Int(node)))
   (network, model) = (network_of(7, edges), Model(7, edges))
 
   var pieces = List<Piece>(), grounded = List<Int>()
@@ -65,19 +67,19 @@ test "a small network is solved or refused as the model says" (
     if nodes[0] != node or fixed.any(pair => nodes.has(pair.0)) { continue }
     net_injection = injected.filter(pair => nodes.has(pair.0)).map(pair => pair.1).sum()
     if net_injection == 0.0 {
-      grounded.push(node)
+      grounded.push(references.first_where(reference => nodes.has(reference)) else node)
     } else {
       pieces.push(Piece { nodes, net_injection })
     }
   }
 
   if not pieces.is_empty() {
-    expect solve(network, fixed, injected) fails Unbalanced { pieces }
+    expect solve(network, fixed, injected, references: references) fails Unbalanced { pieces }
     return
   }
 
-  solution = solve(network, fixed, injected).or_fail()
-  expect solution.grounded == grounded
+  solution = solve(network, fixed, injected, references: references).or_fail()
+  expect solution.grounded == grounded.sorted()
   expect_honest(network, fixed, injected, solution)
   expect_ohms_law(network, solution)
   expect are_near(
