@@ -92,6 +92,38 @@ fn rank_small_pieces(count: Int) {
   }
 }
 
+// The reference hangs from a corner of a plate by a very weak edge. A flow crosses the plate along
+// the other diagonal, so the two ends of that have opposite values.
+fn measure_from_electrode(side: Int) {
+  electrode = side * side
+  lead = Edge { from: side - 1, to: electrode, conductance: 1e-12 }
+  network = Network(electrode + 1, edges_of(:plate, electrode) + [lead])
+  injected = [(0, 1.0), (electrode - 1, -1.0)]
+
+  start = Clock.monotonic()
+  values = resistors.solve(network, injected: injected, references: [electrode]).or_fail().values
+  Console.print("a plate with a reference: {seconds_since(start)}")
+  if not (values[0] > 0.0 and values[0].is_near(-values[electrode - 1], 1e-9)) {
+    fail WrongAnswer {}
+  }
+}
+
+// Each piece is a pair of nodes, and every node is a reference, from the highest down. Searching
+// that list for each piece would take minutes.
+fn measure_small_pieces(count: Int) {
+  size = 2 * count
+  edges = List.filled_by(count, at => Edge { from: 2 * at, to: 2 * at + 1, conductance: 1.0 })
+  injected = List.filled_by(size, node => (node, if node % 2 == 0 { 1.0 } else { -1.0 }))
+  references = List.filled_by(size, at => size - 1 - at)
+
+  start = Clock.monotonic()
+  outcome = resistors.solve(Network(size, edges), injected: injected, references: references)
+  Console.print("references in {count} pieces: {seconds_since(start)}")
+  for node, value in outcome.or_fail().values {
+    if value != F64(1 - node % 2) { fail WrongAnswer {} }
+  }
+}
+
 fn main() {
   size = if Env.args() is [count] {
     count.to_int() else panic("give a number of nodes")
@@ -116,4 +148,6 @@ fn main() {
 
   measure_plate(size)
   rank_small_pieces(100_000)
+  measure_from_electrode(size.isqrt())
+  measure_small_pieces(500_000)
 }
