@@ -20,6 +20,7 @@ pub type Conditions {
 }
   claim holds_exactly(@fixed, @fixed_pairs)
   claim every node, flows in @injected { identical(flows, injected_at(@injected_pairs, node)) }
+  claim every node: Int { @reference_positions.get(node) == @references.find(node) }
 
 pub fn Conditions.new(
   network: Network,
@@ -96,8 +97,14 @@ fn flows_by_node(network: Network, injected: [(Int, F64)]) -> List<List<F64>> fa
 }
 
 fn first_positions(network: Network, nodes: [Int]) -> Map<Int, Int> fails Invalid {
+  claim if succeeds {
+    every node: Int { result.get(node) == nodes.find(node) }
+  }
+
   var positions = Map<Int, Int>()
   for at, node in nodes {
+    invariant every other: Int { positions.get(other) == nodes[..at].find(other) }
+
     network.check_node(node)
     if not positions.has(node) { positions[node] = at }
   }
@@ -165,9 +172,10 @@ pub fn Conditions.grounding(self, network: Network) -> Grounding fails Unbalance
       }
     }
 
-    invariant are_in_order(refused)
+    invariant are_in_order(refused) and every node in grounded { grounded.count_of(node) == 1 }
     invariant every later in at..pieces.size {
-      every piece in refused { piece.nodes[0] < pieces[later][0] }
+      (every node in grounded { not pieces[later].has(node) })
+        and every piece in refused { piece.nodes[0] < pieces[later][0] }
     }
 
     invariant every node in grounded {
@@ -186,7 +194,9 @@ pub fn Conditions.grounding(self, network: Network) -> Grounding fails Unbalance
     flows = nodes.flat_map(node => @injected[node])
     prove identical(flows, nodes.flat_map(node => injected_at(@injected_pairs, node)))
     if is_balanced(flows) {
-      grounded.push(@first_reference(nodes) else nodes[0])
+      ground = @ground_of(nodes)
+      proof only_ground(network, self, nodes, ground)
+      grounded.push(ground)
       if math.exact_sum(flows) != 0.0 { corrections.push(@correction(nodes)) }
     } else {
       refused.push(Piece { nodes, net_injection: math.exact_sum(flows) })
@@ -196,12 +206,20 @@ pub fn Conditions.grounding(self, network: Network) -> Grounding fails Unbalance
   proof pieces_are_apart(network, refused)
   if not refused.is_empty() { fail Unbalanced { pieces: refused } }
   grounded.sort()
+  proof no_repeats(grounded)
   Grounding { nodes: grounded, corrections }
 }
 
-// The first listed of the references that are among these nodes.
-fn Conditions.first_reference(self, nodes: [Int]) -> Int? {
-  first = try nodes.filter_map(node => @reference_positions.get(node)).min()
+// The first listed of a piece's references, or else its lowest node.
+fn Conditions.ground_of(self, nodes: [Int]) -> Int {
+  proved require nodes.size > 0, nodes[0] >= 0, is_ascending(nodes)
+
+  claim nodes.has(result)
+  claim every node in nodes {
+    precedence(result, @references) <= precedence(node, @references)
+  }
+
+  first = nodes.filter_map(node => @reference_positions.get(node)).min() else return nodes[0]
   @references[first]
 }
 

@@ -122,6 +122,15 @@ pub fn solve(
       and every node in found.grounded { found.values[node] == 0.0 }
   }
 
+  // A reference is never passed over, unless it's joined to an earlier one or to a fixed node.
+  claim if succeeds and result is :converged(found) | :unconverged(found) {
+    every at, node in references {
+      (found.values[node] == 0.0 and found.grounded.has(node))
+        or (any earlier in 0..at { network.are_joined(node, references[earlier]) })
+        or any pair in fixed { network.are_joined(node, pair.0) }
+    }
+  }
+
   claim (fails Invalid(_))
     == not conditions.are_valid(network.node_count(), fixed, injected, references)
 
@@ -145,6 +154,7 @@ pub fn solve(
       or conditions.is_in_sound_piece(network, node, fixed, injected)
   }
 
+  proof conditions.first_reference_is_ground(network, fixed, references)
   given = Conditions(network, fixed, injected, references)
   grounding = given.grounding(network)
   settled = settle(network, given, grounding, options)

@@ -1,4 +1,4 @@
-// Lemmas about which pieces are refused, and in what order.
+// Lemmas about which pieces are refused or grounded, and in what order.
 
 part of conditions
 
@@ -17,6 +17,27 @@ proof fn no_repeats(nodes: [Int]) {
 
   claim every later, node in nodes {
     every earlier in 0..later { nodes[earlier] != node }
+  }
+}
+
+// No two nodes have the same precedence, so a piece that has no fixed value has just one ground.
+proof fn only_ground(network: Network, given: Conditions, nodes: [Int], ground: Int) {
+  require network.is_piece(nodes), nodes.has(ground)
+  require every node in nodes {
+    precedence(ground, given.references) <= precedence(node, given.references)
+      and not is_fixed(given.fixed_pairs, node)
+  }
+
+  claim every node in nodes {
+    is_ground(network, node, given.fixed_pairs, given.references) == (node == ground)
+  }
+}
+
+pub proof fn first_reference_is_ground(network: Network, fixed: [(Int, F64)], references: [Int]) {
+  claim every at, node in references {
+    is_ground(network, node, fixed, references)
+      or (any earlier in 0..at { network.are_joined(node, references[earlier]) })
+      or any pair in fixed { network.are_joined(node, pair.0) }
   }
 }
 
