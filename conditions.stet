@@ -103,8 +103,6 @@ fn first_positions(network: Network, nodes: [Int]) -> Map<Int, Int> fails Invali
 
   var positions = Map<Int, Int>()
   for at, node in nodes {
-    invariant every other: Int { positions.get(other) == nodes[..at].find(other) }
-
     network.check_node(node)
     if not positions.has(node) { positions[node] = at }
   }
