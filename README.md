@@ -39,7 +39,7 @@ demo/main.stet has a Wheatstone bridge, a refusal and a small social network.
 
 | Call | What it returns |
 |-|-|
-| `solve(network, fixed, injected, options)` | `values` by node, `flows` by edge (positive from `from` to `to`), and the `residual`, which bounds the imbalance at every node that isn't fixed |
+| `solve(network, fixed, injected, options, references)` | `values` by node, `flows` by edge (positive from `from` to `to`), and the `residual`, which bounds the imbalance at every node that isn't fixed |
 | `resistance(network, from, to, options)` | The effective resistance, which is infinite if no route joins the two |
 | `fill_labels(network, known, options, scoring)` | For each node, the label that a random walk from it is likeliest to meet first, and that chance. With `scoring: :balanced`, it goes by balanced scores instead. A tie goes to the label that's listed first. It's none if there's no route to a known node |
 | `rank_labels(network, known, options, scoring)` | For each node, all the labels that a walk from it could meet first, in order, each with its score. The first is the one that `fill_labels` gives. It's empty if there's no route to a known node |
@@ -62,15 +62,56 @@ tolerance of the highest there. That's a plain difference, so with a tolerance o
 and the confidence is its own score. However loose the tolerance, a label can't win where a walk could
 never meet it first. An unconverged answer follows the same rule on the scores that it has.
 
+In a converged answer, labels that are equal on paper come in the order that they're listed, with one
+exception. If two lie at the very edge of a tie below a higher one, as 1/4, 1/4 and 1/2 do at a tolerance
+of 0.25, plain filling may pick the later of the two. It stays converged, since its pick is still tied for
+the lead, but the plain ranking is then unconverged.
+
 `solve` fails with `Unbalanced` if a connected piece has no fixed value and its injections don't add
-up to 0. That lists each such piece's nodes. If they do add up to 0, the piece's lowest node gets the
-value 0, and is listed in the solution's `grounded`. An unknown node, a negative conductance, a
-number that isn't finite, or two values or labels for one node fails with `Invalid`. A negative
-count of nodes or iterations, or a tolerance that isn't between 0 and 1, breaks its type and panics.
+up to 0. That lists each such piece's nodes. If they do add up to 0, the piece's reference, or else its
+lowest node, gets the value 0, and is listed in the solution's `grounded`. An unknown node, a negative
+conductance, a number that isn't finite, or two values or labels for one node fails with `Invalid`. A
+negative count of nodes or iterations, or a tolerance that isn't between 0 and 1, breaks its type and panics.
 
 Injections only have to add up to 0 to within an allowance for rounding, which NOTES.md gives and you
 can't set. It can hide a real imbalance, which then shows in the residual. Along a path of three nodes,
 1e40, 1 and -1e40 are accepted, and converge with a residual of 1.
+
+## Choosing the node to measure from
+
+Give `solve` a list of `references` to read values against nodes of your own choosing. That keeps the
+digits that subtracting afterward would lose.
+
+```stet
+import local/resistors { Edge, Network }
+
+fn main() {
+  network = Network(3, [
+    Edge { from: 0, to: 1, conductance: 1.0 },
+    Edge { from: 1, to: 2, conductance: 0.5 },
+  ])
+  injected = [(0, 3.0), (2, -3.0)]
+
+  usual = resistors.solve(network, injected: injected).or_fail()
+  Console.print("{usual.values} {usual.grounded}")  // [0, -3, -9] [0]
+
+  chosen = resistors.solve(network, injected: injected, references: [2]).or_fail()
+  Console.print("{chosen.values} {chosen.grounded}")  // [9, 6, 0] [2]
+}
+```
+
+A reference reads exactly 0, even in an unconverged answer, and takes the place of its piece's lowest
+node in `grounded`, which stays in ascending order. If a piece has several, the first that's listed is its
+reference. A node may be listed twice, and one that the network doesn't have fails with `Invalid`.
+
+**In a piece that has a fixed value, a reference does nothing,** since fixed values come back unchanged.
+You can tell, because it isn't in `grounded`. Nor does a reference absorb flow, so an unbalanced piece is
+still refused.
+
+Converged answers agree on every flow, and on every difference within a piece, to within the tolerance,
+whichever reference you choose. The choice can change how many iterations that takes. Near the solver's
+limits it can change whether the answer converges, as when the reference's only edge is 1e18 times weaker
+than the rest.
 
 ## Balancing and ranking labels
 
@@ -116,7 +157,7 @@ Scores that aren't numbers come last. These may be unconverged where plain filli
   Dividing by a small mass magnifies errors, so it needs sharper chances.
 - A plain ranking, if filling's winner can't be told from a label that's listed earlier. That takes two
   equal scores that are almost exactly one tolerance below the highest, so it's met with a loose
-  tolerance, and a slightly different one usually avoids it. NOTES.md has more.
+  tolerance, and a slightly different one usually avoids it.
 
 ## How it works
 
@@ -148,8 +189,8 @@ Of `solve`:
 - An edge with a conductance of 0, or from a node to itself, carries no flow.
 - `throughput` is half the sum of the sizes of the injections at nodes that aren't fixed, and of the
   returned flows along edges that have just one fixed end.
-- `grounded` lists, in order, the lowest node of exactly the pieces that have no fixed value, and
-  each has the value 0.
+- `grounded` lists, in ascending order, one node from exactly the pieces that have no fixed value, and
+  each has the value 0. That's the piece's first listed reference, or its lowest node if it has none.
 - Each piece in a refusal has exactly the nodes of one connected piece, none of them fixed, and its
   injections don't balance. Every node that isn't listed is in a piece that has a fixed node or does
   balance.
@@ -202,13 +243,16 @@ The code tests these of its own answer, and it's proved that one which fails is 
   and that a node's label is tied for its likeliest. They're compared with a solver in exact arithmetic, on
   drawn networks of up to 15 nodes, with numbers of either sign and pieces that have no fixed value.
   Larger ones are compared with a plain dense solver, or with known results.
+- That the choice of reference changes no converged flow or difference beyond the tolerance, and no
+  value at all in a piece that has no reference or has a fixed value.
 - That labels which are equal on paper are found to be tied in a converged answer. That rests on the
   solver's estimate of its error, so it aims for a 64th of the tolerance in each score.
 - That a label never wins where a walk could never meet it first, and that a ranking has exactly the
   labels that a walk could, once each.
 - The masses, the balanced scores and their winner, and the order of a ranking. That includes that
   converged scores are within the tolerance of the true ones, and that labels which are equal on paper
-  come in the order that they're listed. Both rest on the solver's estimate of its error.
+  come in the order that they're listed, apart from the exception above. Both rest on the solver's
+  estimate of its error.
 - That a ranking begins with what filling gives, and that no piece changes the scores in another.
 - That where a piece's injections balance only to within rounding, the leftover comes off its largest.
 - That an unconverged solution's flows match its values, where nothing has overflowed.
