@@ -178,9 +178,13 @@ region they took up to 2.6 times as long, and 3.2 for a balanced ranking of 500 
 
 ## What's proved
 
-These hold for every call that returns or fails, converged or not, unless they say otherwise. A route
-is a chain of edges whose conductances aren't 0. Input is refused as `Invalid` exactly when it's
-invalid, by each of the four calls and by `Network`, and `or_fail()` takes only a converged answer.
+These hold for every call that returns or fails, converged or not, unless they say otherwise. None of
+them says that an answer is accurate, which is [only tested](#only-tested). A route is a chain of edges
+whose conductances aren't 0.
+
+Of all four calls:
+- Input is refused as `Invalid` exactly when it's invalid. That's so of `Network` too.
+- `or_fail()` returns a converged answer, and fails on any other.
 
 Of `solve`:
 - Fixed values come back unchanged.
@@ -191,9 +195,8 @@ Of `solve`:
   returned flows along edges that have just one fixed end.
 - `grounded` lists, in ascending order, one node from exactly the pieces that have no fixed value, and
   each has the value 0. That's the piece's first listed reference, or its lowest node if it has none.
-- Each piece in a refusal has exactly the nodes of one connected piece, none of them fixed, and its
-  injections don't balance. Every node that isn't listed is in a piece that has a fixed node or does
-  balance.
+- Valid input is refused as `Unbalanced` exactly when a connected piece has no fixed value and its
+  injections don't balance. The refusal lists every such piece with exactly its nodes, and no other.
 - A refusal's pieces and their nodes are in order, no node is listed twice, and each `net_injection`
   is the sum of its piece's injections.
 - Injections balance if they're all 0, and never if the others all have one sign. If they go both
@@ -201,18 +204,17 @@ Of `solve`:
   numbers whose sizes add up to less than 2^53, the sum has to be 0.
 
 Of `resistance`:
-- If no route joins the two nodes, it's converged and infinite. Any other converged one is finite,
-  by the first check below.
+- If no route joins the two nodes, it's converged and infinite. Otherwise, one that isn't finite is
+  marked unconverged, which is checked on every call.
 - From a node to itself, it's 0.
 
 Of `fill_labels`, plain or balanced:
 - A known node keeps its label, with a confidence of 1.
-- A node has a label exactly when it has a route to a known node, and it has a route to one that was
-  given that label.
-- For plain scores only: of the scores that are compared at a node, the winner's is within the tolerance of the highest, and
-  that of no label ranked before it is. Scores that aren't numbers are passed over. Computing and
-  subtracting the scores, ranking the labels by their first appearance, and handing each to that
-  comparison and its winner back are only tested.
+- A node has a label exactly when it has a route to a known node. Its label is that of a known node that
+  it has a route to.
+- Of the labels that are tied for the lead, the first listed wins. That's proved just of the step that
+  picks a winner from a node's plain scores. It's only tested that the step gets the right scores in the
+  right order, that it subtracts them correctly, and that its pick is the one that's returned.
 
 Of `rank_labels`, plain or balanced:
 - A known node has just its own label, with a score of 1.
@@ -221,9 +223,9 @@ Of `rank_labels`, plain or balanced:
 
 ### Checked on every call
 The code tests these of its own answer, and it's proved that one which fails is marked unconverged.
-- A solution's values, flows, residual and throughput are finite, and its residual is within the
-  tolerance of its throughput. That's the whole network's, and it counts injections that cancel at one
-  node, so this says little of a part whose flows are much smaller than the rest.
+- A solution's values, flows, residual and throughput are finite, and its residual is at most the
+  tolerance times its throughput. The throughput is the whole network's, and counts injections that cancel
+  at one node, so this says little of a part whose flows are much smaller than the rest.
 - Each flow is its edge's conductance times the drop in the returned values, to within rounding:
   5 × 2^-52 of the larger value, and a few of the smallest floats for underflow. That says little of
   a conductor so good that its ends round to the same value. Its flow still has to balance.
@@ -231,8 +233,9 @@ The code tests these of its own answer, and it's proved that one which fails is 
 
 ### Where the proofs stop
 - Each sum above is `math.exact_sum`'s, which is trusted to round only once.
-- `fill_labels`, `rank_labels`, `or_fail` and `best_effort` are generic, and are proved only for `Int`.
-  A program that relies on those claims for its own types has to prove them.
+- A generic call is proved only for some types: `fill_labels` for `Text` labels, `rank_labels` for `Int`
+  labels, and `or_fail` for solutions, resistances and filled `Text` labels. A program that relies on
+  those claims for other types has to prove them.
 - Nothing is proved of the solver's arithmetic. A solver that never converged would keep all of the
   claims.
 
@@ -243,8 +246,10 @@ The code tests these of its own answer, and it's proved that one which fails is 
   and that a node's label is tied for its likeliest. They're compared with a solver in exact arithmetic, on
   drawn networks of up to 15 nodes, with numbers of either sign and pieces that have no fixed value.
   Larger ones are compared with a plain dense solver, or with known results.
-- That the choice of reference changes no converged flow or difference beyond the tolerance, and no
-  value at all in a piece that has no reference or has a fixed value.
+- That converged flows, and differences between values in one piece, agree to within the tolerance
+  whichever reference you choose.
+- That a piece with no reference, or with a fixed value, gets exactly the values that it would if
+  `references` were empty.
 - That labels which are equal on paper are found to be tied in a converged answer. That rests on the
   solver's estimate of its error, so it aims for a 64th of the tolerance in each score.
 - That a label never wins where a walk could never meet it first, and that a ranking has exactly the
