@@ -51,3 +51,55 @@ None of this found a fault.
   that changed edges to make the error grow. No converged value was off by more than the tolerance.
 - Grids of up to 180,000 nodes with a reference behind an edge as weak as 1e-15, grids of two materials,
   conductances scaled from 1e-305 to 1e300, and a ring, a wheel and a star of a million nodes.
+
+## 2027-01-08, at 8b1a173
+A second review of the same code. I found one bug, which is rare and small.
+
+### Bug: a converged `solve` can be off by more than the tolerance
+**Input.** There are 639 nodes, in layers of four. For each node i from 4 to 638 in turn, and each j from 0
+to 3, add an edge of conductance 1 from i to (i / 4 - 1) × 4 + j, dividing downward. Then add edges from 0 to
+536 and from 536 to 638, each of conductance 1e6. Call `solve` with node 0 fixed at 1 and node 638 at 0, and
+with `Options { max_iterations: 20 }`, so the tolerance is the default.
+
+**Right answer.** Node 137 within 1e-10 of 0.8595567256973, which exact fractions give, or else unconverged.
+That's NOTES.md's rule 3, and README.md says that converged values are within the tolerance of the true
+ones. The range of values is 1.
+
+**What it did.** It returned `:converged` with node 137 at 0.8595567258360, which is off by 1.39e-10. In all,
+158 nodes are off by more than 1e-10. With a limit of 21, every value is within 4e-11, yet it's unconverged.
+
+It doesn't take a tight limit. These are converged with the default 1,000 iterations:
+- The same network at a tolerance of 1.1e-10, where node 137 has the same error.
+- 762 nodes, each with edges of conductance 1 to the four before it that exist, nearest first. Then come
+  0–476 and 476–761 at 1e6, and nodes 0 and 761 are fixed at 1 and 0. At a tolerance of 2.5e-8, node 104
+  reads 0.8865621178 for 0.8865620849, which is off by 3.3e-8.
+
+I screened nearly five million such strips with a scratch copy of the solver, and tried the likeliest at
+900 tolerances each in the committed package. 53 broke the rule at some tolerance. The error above is the
+worst that I saw for its tolerance, and I saw none with both options at their defaults.
+
+### For the owner to decide
+1. **Should a value be able to fall outside the fixed ones?** Take a grid 4 wide and 100 long, numbered row
+   by row, with conductances of 1, and join each node by 0.1 to node 400. With node 0 fixed at 1 and node 400
+   at 0, four values are negative, down to -1.6e-14, and node 399 reads 2.8e-15 for 3.0e-14. The tolerance
+   allows it, but a caller who takes a logarithm to measure the decay gets NaN.
+2. **Should a tolerance finer than a float be able to converge?** On a path with conductances 1 and 2 and a
+   label at each end, a tolerance of 1e-20 converges with a confidence of 0.6666666666666666. That's the
+   nearest float to 2/3, but it's off by 3.7e-17, and rule 9 makes no exception for rounding.
+3. **Should a huge `max_iterations` panic?** A caller may mean "no limit" by one. 2^62 breaks the type and
+   stops the program, and README.md warns only of negative counts.
+
+### What else I tried
+None of this found a fault.
+- 160,000 networks of up to 8 nodes, mixing conductances from 5e-324 to the largest float, with converged
+  values, resistances and scores compared to exact fractions. Also injections and fixed values that
+  overflow, and a network with no nodes.
+- 40,000 networks of 20 to 600 nodes in 13 shapes, such as chains of dense groups, nested bridges and
+  strips, through all four calls against direct elimination. All converged but two plain rankings at a
+  tolerance of 0.3, and each ranking began with filling's answer.
+- Those shapes at 200,000 nodes, and million-node grids of two materials mixed at random, up to 1e14
+  apart. All converged, though an even mix at 1e14 took 532 iterations.
+- Rankings and balanced answers with 5 and 300 labels, at tolerances up to 0.1. They took at most 2.7 times
+  as long as plain filling.
+- Releasing a program that imports the package, with labels that are variants, records, tuples and `Bool`s,
+  and with several tasks measuring one network.
