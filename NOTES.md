@@ -1,10 +1,7 @@
 # Notes
 
 ## Open questions
-1. What should a reference node do in a piece that has a fixed value? Making it read 0 would change the
-   fixed values (rule 1) or the flows (rule 12), and refusing the piece would break rule 4. For now it's an
-   ordinary node there. The piece gets the answer that it would get without it, and it isn't listed in
-   `grounded`, even if it's fixed at 0.
+None.
 
 ## Rules that always hold
 1. The values that I fixed come back unchanged, whether or not the result converged.
@@ -27,14 +24,15 @@
 11. Nothing in one connected piece changes the scores in another.
 12. In a converged answer, the choice of reference changes no flow, and no difference between two values
     in one piece, beyond what the tolerance allows.
-13. A call with no reference nodes gets exactly the answer that it got before there were any, and a piece
-    that has none gets the same values.
+13. A piece that has no reference node gets exactly the values that it would if the call had none.
 
 ## Other rules
 - An edge with a conductance of 0, or from a node to itself, carries no flow and connects nothing.
 - A piece that has no fixed value and whose injections balance has one node put at exactly 0, converged or
   not, and its other values are measured from that. It's the first of the caller's `references` that's in
   the piece, or else its lowest node. The solution lists those nodes in `grounded`, in ascending order.
+- In a piece that has a fixed value, a reference is an ordinary node. The piece gets the answer that it
+  would get without it, and it isn't listed in `grounded`, even if it's fixed at 0.
 - A piece's later references are ordinary nodes, and a node may be listed twice. One that the network
   doesn't have is refused as invalid, wherever it is in the list, and even if a piece is unbalanced too.
 - A piece's injections may be off by as much as rounding could explain: the number of them that aren't
