@@ -176,9 +176,8 @@ test "if injections balance only to within rounding, the values are those of som
   }
 }
 
-test "in each piece, what rounding leaves over comes off that piece's largest injection" (
-  seed: u32,
-) {
+// Several pieces with weak edges, whose injections balance only to within rounding.
+fn problem_with_leftovers(seed: Int) -> Problem {
   // The pieces' nodes are dealt out in turn, so node n is the lowest of piece n.
   var rng = random.new(seed)
   count = 2 + rng.below(3)
@@ -196,8 +195,40 @@ test "in each piece, what rounding leaves over comes off that piece's largest in
     injected.extend([(shuffled[0], a), (shuffled[1], b), (shuffled[2], -(a + b))])
   }
 
-  problem = Problem { size: 4 * count, edges, fixed: [], injected }
+  Problem { size: 4 * count, edges, fixed: [], injected }
+}
+
+test "in each piece, what rounding leaves over comes off that piece's largest injection" (
+  seed: u32,
+) {
+  problem = problem_with_leftovers(seed)
   expect problem.try_solving() and problem.with_references(seed).try_solving()
+}
+
+// Three flows, which may be far larger than this one, and add up to exactly it.
+fn split(edit rng: random.Rng, flow: F64) -> List<F64> {
+  first = random_number(edit rng, 20.0)
+  second = flow - first
+  [first, second, math.exact_sum([flow, -first, -second])]
+}
+
+test "splitting a node's injection into several with the same sum changes no value or flow" (
+  seed: u32,
+) {
+  problem = each(problem_with_leftovers(seed), random_problem(seed, 15.0))
+  Problem { size, edges, fixed, injected, references } =
+    each(problem, problem.with_references(seed))
+  var rng = random.new(seed), parts = List<(Int, F64)>()
+  for (node, flow) in injected + List.filled_by(size, node => (node, 0.0)) {
+    shares: List<F64> = if rng.chance(0.5) { split(edit rng, flow) } else { [flow] }
+    parts.extend(shares.map(share => (node, share)))
+  }
+
+  rng.shuffle(edit parts)
+  network = network_of(size, edges)
+  whole = solve(network, fixed, injected, references: references).or_fail()
+  in_parts = solve(network, fixed, parts, references: references).or_fail()
+  expect in_parts.values == whole.values and in_parts.flows == whole.flows
 }
 
 test "with few iterations or another tolerance, whatever is called converged is within it" (
