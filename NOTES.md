@@ -25,6 +25,8 @@ None.
 12. In a converged answer, the choice of reference changes no flow, and no difference between two values
     in one piece, beyond what the tolerance allows.
 13. A piece that has no reference node gets exactly the values that it would if the call had none.
+14. In a converged answer, splitting a node's injection into several with exactly the same sum changes no
+    value or flow, beyond what the tolerance allows.
 
 ## Other rules
 - An edge with a conductance of 0, or from a node to itself, carries no flow and connects nothing.
@@ -41,8 +43,8 @@ None.
 - Injections at one node add up, and a small one isn't lost among large ones that cancel, except
   within the allowance above. One at a fixed node is absorbed there, and changes nothing.
 - In each piece that has no fixed value and balances only to within rounding, what's left over comes
-  off that piece's largest injection, and shows in the residual. It's judged against the whole
-  network's throughput. If several injections are that large, it comes off the lowest node's.
+  off the node whose injections add up to the largest size, or the lowest such node on an exact tie.
+  It shows in the residual, and is judged against the whole network's throughput.
 - A label is tied for the lead at a node if its score is within the call's tolerance of the highest
   there, as a plain difference between scores. So near ties don't chain. Of those that are tied, the
   one that first appears in the list of known nodes wins, and the confidence is its own score.

@@ -77,6 +77,12 @@ Injections only have to add up to 0 to within an allowance for rounding, which N
 can't set. It can hide a real imbalance, which then shows in the residual. Along a path of three nodes,
 1e40, 1 and -1e40 are accepted, and converge with a residual of 1.
 
+What's left over comes off the node whose injections add up to the largest size, or the lowest such node
+on a tie, so a generator and an equal load at one node change no value. No rule can always tell where the
+rounding happened, so **a leftover can still cross a very weak edge and shift the values beyond it.** Say
+that 0.1, 0.2 and -0.3 are injected on one side of a conductance of 1e-15, and 5 and -5 at two nodes on the
+other. The leftover of 2.8e-17 then crosses it, and shifts that side by 0.028 in a converged answer.
+
 ## Choosing the node to measure from
 
 Give `solve` a list of `references` to read values against nodes of your own choosing. That keeps the
@@ -259,7 +265,8 @@ The code tests these of its own answer, and it's proved that one which fails is 
   come in the order that they're listed, apart from the exception above. Both rest on the solver's
   estimate of its error.
 - That a ranking begins with what filling gives, and that no piece changes the scores in another.
-- That where a piece's injections balance only to within rounding, the leftover comes off its largest.
+- That where a piece's injections balance only to within rounding, the leftover comes off its largest net
+  injection, and that splitting an injection into several with the same sum changes no value or flow.
 - That an unconverged solution's flows match its values, where nothing has overflowed.
 - Which node or edge an `Invalid` names.
 - That no call panics or runs forever.

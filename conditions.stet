@@ -221,14 +221,28 @@ fn Conditions.ground_of(self, nodes: [Int]) -> Int {
   @references[first]
 }
 
-// Has the node with a piece's largest injection take out exactly what its other nodes put in. What
-// rounding left over would otherwise drain into the grounded node, and on its way there it could
-// cause a large drop along a weak edge.
+// Has the first node with a piece's largest net injection take out exactly what its other nodes put
+// in. What rounding left over would otherwise drain into the grounded node, and on its way there it
+// could cause a large drop along a weak edge.
 fn Conditions.correction(self, nodes: [Int]) -> (Int, Wide) {
-  largest = nodes.max_by(node => @injected[node].map(flow => flow.abs()).max() else 0.0)
-    else panic("a piece has a node")
+  largest = nodes.max_by(node => size_of_sum(@injected[node])) else panic("a piece has a node")
   others = nodes.filter(node => node != largest).flat_map(node => @injected[node])
   (largest, Wide.sum(others.map(flow => -flow)))
+}
+
+// The exact size of a sum, as floats that each hold what rounding left out of those before. These
+// lists are in the order of the sizes, even of two that round to the same float.
+fn size_of_sum(flows: [F64]) -> List<F64> {
+  if flows.size <= 1 { return [(flows.first() else 0.0).abs(), 0.0] }
+
+  sign = if math.exact_sum(flows) < 0.0 { -1.0 } else { 1.0 }
+  var left = flows.map(flow => sign * flow), terms = List<F64>()
+  loop {
+    term = math.exact_sum(left)
+    terms.push(term)
+    if term == 0.0 or not term.is_finite() { return terms }
+    left.push(-term)
+  }
 }
 
 // Whether flows add up to 0, apart from the rounding that a caller's own sum of them could have.

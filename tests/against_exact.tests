@@ -1,7 +1,7 @@
 import math
 import random
 import resistors { Options, Solution, solve }
-import ./exact { Exact, solve_exactly }
+import ./exact { Exact, is_larger_sum, solve_exactly }
 import ./model { Model }
 import ./shapes { are_near, network_of, random_edges }
 
@@ -11,6 +11,10 @@ data Problem {
   fixed: List<(Int, F64)>,
   injected: List<(Int, F64)>,
   references: List<Int> = [],
+}
+
+fn Problem.injected_at(self, node: Int) -> List<F64> {
+  @injected.filter(pair => pair.0 == node).map(pair => pair.1)
 }
 
 // Returns whether the problem converged, and if it did, expects its true answer.
@@ -25,9 +29,13 @@ fn Problem.try_solving(self, options: Options = Options {}) -> Bool {
     if piece[0] != node or @fixed.any(pair => piece.has(pair.0)) { continue }
     grounded.push(@references.first_where(reference => piece.has(reference)) else node)
 
-    // What's left over comes off the piece's largest injection, at the lowest node that has one.
+    // What's left over comes off the lowest node whose injections add up to the largest size.
+    var largest = node
+    for other in piece {
+      if is_larger_sum(@injected_at(other), @injected_at(largest)) { largest = other }
+    }
+
     inside = @injected.filter(pair => piece.has(pair.0))
-    (largest, _) = inside.min_by(pair => (-pair.1.abs(), pair.0)) else continue
     if math.exact_sum(inside.map(pair => pair.1)) != 0.0 {
       balanced.injected.extend(inside.map(pair => (largest, -pair.1)))
     }
@@ -56,9 +64,7 @@ fn Problem.expect_accurate(self, solution: Solution, exact: Exact, held: [Int], 
     if held.has(lowest) or region[0] != lowest { continue }
 
     var values = region.map(node => exact.values[node]), positions = List<Int>()
-    var traffic = region.map(node => {
-      math.exact_sum(@injected.filter(pair => pair.0 == node).map(pair => pair.1)).abs()
-    })
+    var traffic = region.map(node => math.exact_sum(@injected_at(node)).abs())
 
     for at, (from, to, conductance) in @edges {
       if conductance == 0.0 or not (region.has(from) or region.has(to)) { continue }
@@ -151,7 +157,8 @@ test "injections that cancel at one node change nothing, however large they are"
 }
 
 // Nobody knows which injection was rounded, so there's a true answer for each one that's large
-// enough to have been. A node with a small injection, or none, can't be what took the difference.
+// enough to have been. Large ones that cancel at a node count as their sum, so the largest net
+// injection may stand in for them. No other node can be what took the difference.
 test "if injections balance only to within rounding, the values are those of some that do" (
   seed: u32,
 ) {
@@ -164,7 +171,10 @@ test "if injections balance only to within rounding, the values are those of som
 
   found = solve(network_of(size, edges), injected: injected).or_fail().values
   leftover = math.exact_sum(injected.map(pair => pair.1)).abs()
-  answers = injected.filter(pair => leftover <= 1e-14 * pair.1.abs()).map(((rounded, _)) => {
+  problem = Problem { size, edges, fixed: [], injected }
+  nets = List.filled_by(size, node => math.exact_sum(problem.injected_at(node)).abs())
+  takers = injected.filter(pair => leftover <= 1e-14 * pair.1.abs() or nets[pair.0] == nets.max())
+  answers = takers.map(((rounded, _)) => {
     balanced = injected + injected.map(pair => (rounded, -pair.1))
     solve_exactly(size, edges, [(0, 0.0)], balanced).values
   })
@@ -198,7 +208,7 @@ fn problem_with_leftovers(seed: Int) -> Problem {
   Problem { size: 4 * count, edges, fixed: [], injected }
 }
 
-test "in each piece, what rounding leaves over comes off that piece's largest injection" (
+test "in each piece, what rounding leaves over comes off that piece's largest net injection" (
   seed: u32,
 ) {
   problem = problem_with_leftovers(seed)

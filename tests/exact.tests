@@ -88,6 +88,17 @@ pub fn scaled(number: F64, scale: Size) -> Integer {
   (Integer.from_float(whole) else panic("the number is finite")).shl(scale - bits)
 }
 
+// Whether the first numbers add up to a larger size than the second.
+pub fn is_larger_sum(first: [F64], second: [F64]) -> Bool {
+  square_of_sum(first).sub(square_of_sum(second)).sign() > 0
+}
+
+fn square_of_sum(numbers: [F64]) -> Integer {
+  var sum = Integer.from_int(0)
+  for number in numbers { sum = sum.add(scaled(number, 1074)) }
+  sum.mul(sum)
+}
+
 fn quotient(dividend: Integer, divisor: Integer) -> F64 {
   if divisor.is_zero() { panic("a piece has no fixed node") }
   dividend.divide_to_float(divisor) else (F64(dividend.sign()) * F64.infinity())

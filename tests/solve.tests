@@ -154,3 +154,10 @@ test "a leftover does cross a weak edge to reach the largest net injection, as R
   values = values_past_weak_edge(5, [(3, 5.0), (4, -5.0)])
   expect are_near(values, [0.0, -0.1, -0.4, -0.4277555756, -5.4277555756])
 }
+
+test "of the largest net injections, the lowest node's takes the leftover, if they tie exactly" {
+  expect are_near(values_past_weak_edge(5, [(3, 0.3), (4, -0.3)]), [0.0, -0.1, -0.4, -0.4, -0.7])
+
+  values = values_past_weak_edge(5, [(3, 0.3), (4, -0.3), (4, -1e-300)])
+  expect are_near(values, [0.0, -0.1, -0.4, -0.4277555756, -0.7277555756])
+}
