@@ -66,6 +66,9 @@ None.
 - Fixed, grounded or labeled nodes cut a network into regions. The tolerance and `max_iterations` apply to
   each region, and to each label, and a solution's `iterations` is the total. A label's scores that
   converge within the limit may get as many iterations again and no more, which rules 7 and 9 need.
+- A region that has stopped getting closer is given up as unconverged, however large the limit. That's
+  after 12 rounds of refining in a row in which neither its imbalance nor its values' estimated error, where
+  that's still too large, has come a tenth below its last gain. A round ends after 100 such iterations.
 - A ranking or a balanced answer may take as long as README.md says: about twice as long as plain filling
   with a few labels, and about 3.2 times with hundreds. It may keep a score for each label that a node
   could meet first, and for no other.

@@ -56,6 +56,10 @@ within the tolerance of their range. These may not converge:
   the common part from the fixed values first.
 - Flows that overflow or underflow a float.
 
+`max_iterations` can be up to 2^56, which you can give to mean no limit. A call keeps going while it's
+getting closer. Once it has stopped, it returns unconverged, usually within some 1,300 more iterations for
+each region and label.
+
 A label is tied for the lead at a node if the score that was computed for it is within the
 tolerance of the highest there. That's a plain difference, so with a tolerance of 0.02 and scores of
 0.32, 0.333 and 0.347, just the last two are tied. Of those, the one that first appears in `known` wins,
@@ -71,7 +75,8 @@ the lead, but the plain ranking is then unconverged.
 up to 0. That lists each such piece's nodes. If they do add up to 0, the piece's reference, or else its
 lowest node, gets the value 0, and is listed in the solution's `grounded`. An unknown node, a negative
 conductance, a number that isn't finite, or two values or labels for one node fails with `Invalid`. A
-negative count of nodes or iterations, or a tolerance that isn't between 0 and 1, breaks its type and panics.
+count of nodes or iterations that's negative or above 2^56, or a tolerance that isn't between 0 and 1,
+breaks its type and panics.
 
 Injections only have to add up to 0 to within an allowance for rounding, which NOTES.md gives and you
 can't set. It can hide a real imbalance, which then shows in the residual. Along a path of three nodes,
@@ -269,4 +274,4 @@ The code tests these of its own answer, and it's proved that one which fails is 
   injection, and that splitting an injection into several with the same sum changes no value or flow.
 - That an unconverged solution's flows match its values, where nothing has overflowed.
 - Which node or edge an `Invalid` names.
-- That no call panics or runs forever.
+- That no call panics or runs forever, and that one gives up when it has stopped getting closer.

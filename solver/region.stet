@@ -3,7 +3,7 @@
 
 import math
 import ../network { Edge, Network, touches }
-import ./system { Error, System }
+import ./system { Error, Headway, System }
 import ./wide { Wide }
 
 pub type Tolerance = F64 where 0.0 < it < 1.0
@@ -13,7 +13,8 @@ pub data Options {
   // values. Labels whose scores differ by no more than this are tied.
   tolerance: Tolerance = 1e-10,
   // The most iterations to spend on any one region, for any one label. A label's scores that
-  // converge within them may get as many again, to tell its ties from its leads.
+  // converge within them may get as many again, to tell its ties from its leads. A region that has
+  // stopped getting closer is given up sooner, so the largest limit, 2^56, can stand for none.
   max_iterations: Size = 1000,
 }
 
@@ -115,9 +116,9 @@ pub data Progress {
   error: F64,
 }
 
-// A round usually gains 13 digits, and a Wide has 32. The others are for a first guess whose flows
-// are far too large. A region that hasn't converged by then is beyond a Wide's precision.
-const max_rounds = 12
+// A round usually gains 13 digits, but near the limit of a Wide's precision, it can lose some that
+// later ones win back. A region is given up after this many in a row that bring it no closer.
+const max_idle_rounds = 12
 
 // Finds the free nodes' values, given the border's and the flow that's injected at each free node.
 pub fn Region.settle(edit self, held: [F64], injected: [Wide], options: Options) -> Settled {
@@ -180,8 +181,8 @@ fn Region.refine(
   sharpness: F64,
 ) -> Progress {
   var iterations: Size = 0, is_converged = false, error_share = F64.infinity()
-  var whole_error = F64.infinity()
-  for round in 0..=max_rounds {
+  var whole_error = F64.infinity(), headway = Headway()
+  loop {
     balance = @balance(values, injected)
     error = Error.of(balance.imbalances, system.estimate(balance.imbalances))
 
@@ -199,7 +200,10 @@ fn Region.refine(
     whole_error = error.value + doubt
     aim = Error { ..goal, value: goal.value / sharpness }
     is_spent = iterations > 0 and iterations == options.max_iterations
-    if (is_converged and error.is_within(aim)) or is_spent or round == max_rounds { break }
+    if (is_converged and error.is_within(aim)) or is_spent { break }
+
+    headway.record(error, aim)
+    if headway.idle_steps == max_idle_rounds { break }
 
     correction =
       system.solve(balance.imbalances, aim.times(0.5), options.max_iterations - iterations)

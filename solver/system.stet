@@ -36,6 +36,30 @@ fn total_size(imbalances: [F64]) -> F64 {
   math.sum_of(imbalances[..imbalances.size - 1], flow => flow.abs())
 }
 
+// Tells an error that's still nearing its goal, even by fits and starts, from one that has stopped.
+pub type Headway {
+  // Each part of the error, as it was at its last gain.
+  best: Error,
+  // The steps since the last gain.
+  pub readonly idle_steps: Size,
+}
+
+pub fn Headway.new() -> Headway {
+  Headway { best: Error { flow: F64.infinity(), value: F64.infinity() }, idle_steps: 0 }
+}
+
+pub fn Headway.record(edit self, error: Error, goal: Error) {
+  flow_gains = is_gain(error.flow, @best.flow, goal.flow)
+  value_gains = is_gain(error.value, @best.value, goal.value)
+  if flow_gains { @best.flow = error.flow }
+  if value_gains { @best.value = error.value }
+  @idle_steps = if flow_gains or value_gains { 0 } else { @idle_steps + 1 }
+}
+
+// A float can only fall by a tenth some 14,000 times, so the gains have to end. A part that has met
+// its goal doesn't count, since it can go on falling while the other is stuck.
+fn is_gain(error: F64, best: F64, goal: F64) -> Bool { goal < error < 0.9 * best }
+
 pub data Answer { values: List<F64>, iterations: Size }
 
 pub fn System.new(ground: Size, edges: [Edge]) -> System {
@@ -89,6 +113,9 @@ fn Core.estimate(self, edit flows: [F64]) {
 // One run can't cut the error by much more than this, since it works in plain floats.
 const best_reduction = 1e-13
 
+// Rounding can stop a run far short of that. One that's going well gains every few iterations.
+const max_idle_iterations = 100
+
 // Turns injected flows into values, and returns the number of iterations that took.
 fn Core.solve(self, edit values: [F64], goal: Error, max_iterations: Size) -> Size {
   // Flows are measured in this unit, so that their squares stay in range.
@@ -107,6 +134,7 @@ fn Core.solve(self, edit values: [F64], goal: Error, max_iterations: Size) -> Si
 
   var direction = copy changes, outflows = List.filled(values.size, 0.0)
   var energy = math.dot(imbalances, changes), iterations: Size = 0
+  var headway = Headway()
   while iterations < max_iterations and not error.is_within(limit) {
     step = energy / @find_outflows(direction, edit outflows)
     if not (step > 0.0 and step.is_finite()) { break }
@@ -121,6 +149,9 @@ fn Core.solve(self, edit values: [F64], goal: Error, max_iterations: Size) -> Si
     kept = energy / last_energy
     for at, change in changes { direction[at] = change + kept * direction[at] }
     iterations += 1
+
+    headway.record(error, limit)
+    if headway.idle_steps == max_idle_iterations { break }
   }
 
   for edit value in values { value *= unit }

@@ -35,3 +35,20 @@ test "it stops at the limit on iterations" {
 test "an estimate is of the right size" {
   expect 1.0 < complete(39).estimate(at_first_node(40.0, 39))[0] < 4.0
 }
+
+fn idle_steps_after(steps: Int, error_at: fn(Int) -> Error) -> Size {
+  var headway = Headway()
+  for step in 0..steps { headway.record(error_at(step), goal) }
+  headway.idle_steps
+}
+
+test "small falls add up to headway, in either part of the error" {
+  expect idle_steps_after(500, step => Error { flow: 0.99.powi(step), value: 1.0 }) <= 10
+  expect idle_steps_after(500, step => Error { flow: 1.0, value: 0.99.powi(step) }) <= 10
+}
+
+test "it's no headway to swing, to level off, or to improve what's already good enough" {
+  expect idle_steps_after(500, step => Error { flow: F64(1 + step % 2), value: F64.nan() }) == 499
+  expect idle_steps_after(500, step => Error { flow: 1.0 + 0.5.powi(step), value: 1.0 }) > 490
+  expect idle_steps_after(500, step => Error { flow: 1.0, value: 0.5.powi(step) }) == 460
+}

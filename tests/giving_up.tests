@@ -23,34 +23,38 @@ test "so does their resistance" {
   expect outcome is :unconverged(_) or outcome.best_effort().is_near(1e13, 1e4)
 }
 
-// A call that has given up by itself gets the same answer with any higher limit.
-test "whatever the conductances and the tolerance, every call ends long before a high limit" (
-  seed: u32,
-) {
+fn expect_calls_to_end(seed: Int) {
   var rng = random.new(seed)
   for decades in [1.0, 35.0, 60.0, 200.0] {
     size = 5 + rng.below(10)
     path = List.filled_by(size - 1, node => (node, node + 1, 10.0.pow(-decades / 2.0)))
     network = network_of(size, path + random_edges(edit rng, size, decades))
-    tolerance = if rng.chance(0.8) { 1e-10 } else { 1e-60 }
-    (high, highest) =
-      (Options { tolerance, max_iterations: 30_000 }, Options { ..no_limit, tolerance })
+    options = Options { ..no_limit, tolerance: if rng.chance(0.8) { 1e-10 } else { 1e-60 } }
 
-    (fixed, injected) = ([(0, 0.0)], [(1, 1.0)])
-    outcome = solve(network, fixed, injected, high)
-    expect outcome.best_effort().iterations < high.max_iterations
+    [sooner, later, last] = [15_000, 30_000, no_limit.max_iterations].map(max_iterations => {
+      solve(network, [(0, 0.0)], [(1, 1.0)], Options { ..options, max_iterations }).best_effort()
+    }) else panic("there are three")
 
-    // Answers are compared as text, since a NaN isn't equal to itself.
-    expect "{solve(network, fixed, injected, highest)}" == "{outcome}"
+    // Solutions are compared as text, since a NaN isn't equal to itself.
+    if later.iterations < 30_000 {
+      expect "{last}" == "{later}"
+    } else {
+      expect later.residual < sooner.residual
+    }
 
-    known: [(Int, Int); 2] = [(0, 0), (1, 1)]
-    scoring = Scoring.all[rng.below(2)]
-    expect (fill_labels(network, known, highest, scoring) is :converged(_))
-      == (fill_labels(network, known, high, scoring) is :converged(_))
-    expect "{rank_labels(network, known, highest, scoring)}"
-      == "{rank_labels(network, known, high, scoring)}"
+    (known, scoring) = ([(0, 0), (1, 1)], Scoring.all[rng.below(2)])
+    expect fill_labels(network, known, options, scoring) succeeds
+    expect rank_labels(network, known, options, scoring) succeeds
   }
 }
+
+test "whatever the conductances and the tolerance, a call goes on only while it gets closer" (
+  seed: u32,
+) {
+  expect_calls_to_end(seed)
+}
+
+test "that holds of a network that can take hundreds of rounds" { expect_calls_to_end(1537482815) }
 
 test "a call that's slowly getting closer keeps going" {
   var rng = random.new(1)
