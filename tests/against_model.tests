@@ -142,3 +142,33 @@ test "any floats at all get a refusal or an honest answer" (
     )
   }
 }
+
+// A grid, numbered row by row, whose nodes all leak to one more node.
+fn leaky_strip(width: Size, length: Size, leak: F64) -> List<(Int, Int, F64)> {
+  var edges = List<(Int, Int, F64)>()
+  drain = width * length
+  for node in 0..drain {
+    if node % width < width - 1 { edges.push((node, node + 1, 1.0)) }
+    if node + width < drain { edges.push((node, node + width, 1.0)) }
+    edges.push((node, drain, leak))
+  }
+
+  edges
+}
+
+test "a concentration that decays along a strip stays from 0 to 1" {
+  network = network_of(401, leaky_strip(4, 100, 0.1))
+  (source, second) = each((1.0, 0.6127055062), (0.0, 0.3872944938))
+  fixed = [(0, source), (400, 1.0 - source)]
+  solution = solve(network, fixed).or_fail()
+  expect solution.values[1].is_near(second, 1e-9)
+  expect solution.values.all(value => 0.0 <= value <= 1.0)
+  expect_honest(network, fixed, [], solution)
+  expect_ohms_law(network, solution)
+}
+
+test "an injection can still take a value outside the fixed ones" {
+  network = network_of(401, leaky_strip(4, 100, 0.1))
+  solution = solve(network, [(0, 1.0), (400, 0.0)], [(399, -1.0)]).or_fail()
+  expect solution.values[399].is_near(-1.1247545506, 1e-9)
+}
