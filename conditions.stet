@@ -313,6 +313,24 @@ pub spec fn is_in_sound_piece(
   }
 }
 
+// This node's piece has a fixed value, and no injection at a node that isn't fixed.
+pub spec fn is_passive(
+  network: Network,
+  node: Int,
+  fixed: [(Int, F64)],
+  injected: [(Int, F64)],
+) -> Bool {
+  (any pair in fixed { network.are_joined(node, pair.0) }) and every pair in injected {
+    is_fixed(fixed, pair.0) or not network.are_joined(node, pair.0)
+  }
+}
+
+// The value lies from the lowest that's fixed in this node's piece to the highest.
+pub spec fn is_between_fixed(value: F64, network: Network, node: Int, fixed: [(Int, F64)]) -> Bool {
+  (any low in fixed { network.are_joined(node, low.0) and low.1 <= value })
+    and any high in fixed { network.are_joined(node, high.0) and value <= high.1 }
+}
+
 // Each piece's nodes are in order, and the pieces are in the order of their lowest nodes.
 pub spec fn are_in_order(pieces: [Piece]) -> Bool {
   (every piece in pieces { piece.nodes.size > 0 and is_ascending(piece.nodes) })

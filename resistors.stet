@@ -115,6 +115,16 @@ pub fn solve(
     }
   }
 
+  // In a converged solution, a piece that only its fixed values drive has no value below the lowest
+  // of them, or above the highest.
+  claim if succeeds and result is :converged(found) {
+    every node, value in found.values {
+      if conditions.is_passive(network, node, fixed, injected) {
+        conditions.is_between_fixed(value, network, node, fixed)
+      }
+    }
+  }
+
   // Each piece that has no fixed value has its first reference, or else its lowest node, put at 0
   // and listed as grounded.
   claim if succeeds and result is :converged(found) | :unconverged(found) {

@@ -172,3 +172,25 @@ test "an injection can still take a value outside the fixed ones" {
   solution = solve(network, [(0, 1.0), (400, 0.0)], [(399, -1.0)]).or_fail()
   expect solution.values[399].is_near(-1.1247545506, 1e-9)
 }
+
+// solve's claim leaves out injections that cancel, and doesn't say that the answer converges.
+test "where injections add up to nothing, values converge between their own piece's fixed ones" (
+  seed: u32,
+) {
+  var rng = random.new(seed)
+  (width, length) = (3 + rng.below(3), 20 + rng.below(40))
+  drain = width * length
+  other_piece = (drain + 1, drain + 2, 1.0)
+  network = network_of(drain + 3, leaky_strip(width, length, 5.0 * rng.float()) + [other_piece])
+  (source, sink) = (rng.float() - 0.5, rng.float() - 0.5)
+  fixed = [(0, source), (drain, sink), (drain + 1, 100.0 * sink)]
+  node = rng.below(drain)
+  injected = [(0, 3.0), (node, 5.0), (node, -5.0), (rng.below(drain), 0.0), (drain + 2, -1.0)]
+
+  for tolerance in [0.5, 1e-4, 1e-10] {
+    solution = solve(network, fixed, injected, Options { tolerance }).or_fail()
+    expect solution.values[..drain].all(value => min(source, sink) <= value <= max(source, sink))
+    expect_honest(network, fixed, injected, solution)
+    expect_ohms_law(network, solution)
+  }
+}
