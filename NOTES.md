@@ -27,6 +27,9 @@ None.
 13. A piece that has no reference node gets exactly the values that it would if the call had none.
 14. In a converged answer, splitting a node's injection into several with exactly the same sum changes no
     value or flow, beyond what the tolerance allows.
+15. In a converged answer, if a piece has fixed values and no injection at any of its other nodes, each of
+    its values lies from its lowest fixed value to its highest, exactly. Injections that add up to 0 at a
+    node count as none.
 
 ## Other rules
 - An edge with a conductance of 0, or from a node to itself, carries no flow and connects nothing.

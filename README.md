@@ -199,6 +199,9 @@ Of all four calls:
 
 Of `solve`:
 - Fixed values come back unchanged.
+- In a converged answer, if a piece has fixed values and no injection is listed at any of its other nodes,
+  each of its values lies from its lowest fixed value to its highest, exactly. It's only tested that
+  injections which add up to 0 at a node count as none.
 - At every node that isn't fixed, the injections and the returned flows add up to no more than the
   residual in size. An unconverged solution's residual may be infinite.
 - An edge with a conductance of 0, or from a node to itself, carries no flow.

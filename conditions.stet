@@ -160,6 +160,10 @@ pub fn Conditions.grounding(self, network: Network) -> Grounding fails Unbalance
     are_grounds(result.nodes, network, @fixed_pairs, @references)
   }
 
+  claim if succeeds {
+    every (node, _) in result.corrections { is_floating(network, node, @fixed_pairs) }
+  }
+
   var grounded = List<Int>(), corrections = List<(Int, Wide)>(), refused = List<Piece>()
   pieces = network.pieces(List.filled(network.node_count(), false))
   for at, found in pieces {
@@ -225,6 +229,8 @@ fn Conditions.ground_of(self, nodes: [Int]) -> Int {
 // in. What rounding left over would otherwise drain into the grounded node, and on its way there it
 // could cause a large drop along a weak edge.
 fn Conditions.correction(self, nodes: [Int]) -> (Int, Wide) {
+  claim nodes.has(result.0)
+
   largest = nodes.max_by(node => size_of_sum(@injected[node])) else panic("a piece has a node")
   others = nodes.filter(node => node != largest).flat_map(node => @injected[node])
   (largest, Wide.sum(others.map(flow => -flow)))
@@ -313,6 +319,11 @@ pub spec fn is_in_sound_piece(
   }
 }
 
+// This node's piece has no fixed value.
+pub spec fn is_floating(network: Network, node: Int, fixed: [(Int, F64)]) -> Bool {
+  every pair in fixed { not network.are_joined(node, pair.0) }
+}
+
 // This node's piece has a fixed value, and no injection at a node that isn't fixed.
 pub spec fn is_passive(
   network: Network,
@@ -320,7 +331,7 @@ pub spec fn is_passive(
   fixed: [(Int, F64)],
   injected: [(Int, F64)],
 ) -> Bool {
-  (any pair in fixed { network.are_joined(node, pair.0) }) and every pair in injected {
+  not is_floating(network, node, fixed) and every pair in injected {
     is_fixed(fixed, pair.0) or not network.are_joined(node, pair.0)
   }
 }

@@ -238,9 +238,17 @@ type Settled { values: List<Wide>, iterations: Size, is_converged: Bool }
 
 // Settles every region, and returns the values of all the network's nodes.
 fn settle(network: Network, given: Conditions, grounding: Grounding, options: Options) -> Settled {
-  require given.fixed.size == network.node_count()
+  require given.fixed.size == network.node_count(), given.injected.size == network.node_count()
+  proved require every node in grounding.nodes {
+    conditions.is_floating(network, node, given.fixed_pairs)
+  }
+
+  proved require every (node, _) in grounding.corrections {
+    conditions.is_floating(network, node, given.fixed_pairs)
+  }
 
   claim keeps_held(result.values, given, grounding.nodes)
+  claim every node, value in result.values { is_confined(value.rounded, network, node, given) }
 
   var is_held = given.fixed.map(value => value is not none)
   for node in grounding.nodes { is_held[node] = true }
@@ -249,18 +257,62 @@ fn settle(network: Network, given: Conditions, grounding: Grounding, options: Op
   }
 
   var net_injected = given.injected.map(flows => Wide.sum(flows))
-  for (node, flow) in grounding.corrections { net_injected[node] = flow }
+  for (node, flow) in grounding.corrections {
+    invariant every other, flows in given.injected {
+      flows.size > 0
+        or net_injected[other].rounded == 0.0
+        or conditions.is_floating(network, other, given.fixed_pairs)
+    }
+
+    net_injected[node] = flow
+  }
 
   var values = given.fixed.map(value => Wide(value else 0.0))
   var iterations: Size = 0, is_converged = true
-  for found in take region.regions_of(network, is_held) {
+  regions = region.regions_of(network, is_held)
+  spec all = regions
+  for turn, found in take regions {
     // A region writes only its own nodes, and none of those is held.
     invariant keeps_held(values, given, grounding.nodes)
+    invariant every done in all[..turn] {
+      every node in done.nodes { is_confined(values[node].rounded, network, node, given) }
+    }
 
     var free = found
     held = free.border.map(node => values[node].rounded)
     injected = free.nodes.map(node => net_injected[node])
+    spec is_passive =
+      conditions.is_passive(network, free.nodes[0], given.fixed_pairs, given.injected_pairs)
+    prove every node in free.nodes {
+      is_passive
+        or not conditions.is_passive(network, node, given.fixed_pairs, given.injected_pairs)
+    }
+
+    prove if is_passive {
+      every node in free.nodes { given.injected[node].size == 0 }
+    }
+
+    prove if is_passive {
+      every flow in injected { flow.rounded == 0.0 }
+    }
+
+    prove if is_passive {
+      every node in free.border { given.fixed[node] is not none }
+    }
+
+    prove if is_passive {
+      every value in held {
+        any pair in given.fixed_pairs {
+          network.are_joined(free.nodes[0], pair.0) and pair.1 == value
+        }
+      }
+    }
+
     settled = free.settle(held, injected, options)
+    prove every at, node in free.nodes {
+      is_confined(settled.values[at].rounded, network, node, given)
+    }
+
     for at, node in free.nodes { values[node] = settled.values[at] }
     iterations += settled.progress.iterations
     is_converged = is_converged and settled.progress.is_converged
@@ -274,6 +326,13 @@ spec fn keeps_held(values: [Wide], given: Conditions, grounded: [Int]) -> Bool {
   values.size == given.fixed.size and every node, value in given.fixed {
     if value is not none or grounded.has(node) { identical(values[node].rounded, value else 0.0) }
   }
+}
+
+// If it's a number, and only fixed values drive the node's piece, it lies between them.
+spec fn is_confined(value: F64, network: Network, node: Int, given: Conditions) -> Bool {
+  value.is_nan()
+    or not conditions.is_passive(network, node, given.fixed_pairs, given.injected_pairs)
+    or conditions.is_between_fixed(value, network, node, given.fixed_pairs)
 }
 
 fn flow_along(edge: Edge, values: [Wide]) -> F64 {

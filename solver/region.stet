@@ -124,9 +124,15 @@ const max_idle_rounds = 12
 pub fn Region.settle(edit self, held: [F64], injected: [Wide], options: Options) -> Settled {
   require held.size == @border.size, held.size > 0, injected.size == @nodes.size
 
+  claim result.values.size == @nodes.size
+  claim if every flow in injected { flow.rounded == 0.0 } {
+    every value in result.values { is_among(value.rounded, held) }
+  }
+
+  is_passive = injected.all(flow => flow.rounded == 0.0)
   guess = held[@strongest_tie()]
   var values = List.filled(@nodes.size, Wide(guess))
-  if held.all(value => value == guess) and injected.all(flow => flow.rounded == 0.0) {
+  if is_passive and held.all(value => value == guess) {
     exact = Progress { iterations: 0, is_converged: true, error_share: 0.0, error: 0.0 }
     return Settled { values, progress: exact }
   }
@@ -137,7 +143,26 @@ pub fn Region.settle(edit self, held: [F64], injected: [Wide], options: Options)
   for value in held { values.push(Wide(value)) }
   progress = @refine(system, edit values, injected, options, 1.0)
   values.truncate(@nodes.size)
+  if is_passive { confine(edit values, held) }
   Settled { values, progress }
+}
+
+// With nothing injected, the true values lie between the held ones. So moving a stray value to the
+// nearer bound only brings it closer. Nor does it add to the sum of the imbalances' sizes, since
+// the flow that it cuts off had nowhere to go.
+fn confine(edit values: [Wide], held: [F64]) {
+  claim every value in values { is_among(value.rounded, held) }
+
+  low = held.min() else panic("a region that's settled has a border")
+  high = held.max() else panic("a region that's settled has a border")
+  for edit value in values { value = value.clamp(low, high) }
+}
+
+// If they're all numbers, the value lies from the lowest that's held to the highest.
+pub spec fn is_among(value: F64, held: [F64]) -> Bool {
+  value.is_nan()
+    or (any bound in held { bound.is_nan() })
+    or ((any low in held { low <= value }) and any high in held { value <= high })
 }
 
 // Takes what `settle` returned for the same arguments. If that converged, it tries to get the

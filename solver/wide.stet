@@ -46,6 +46,11 @@ pub fn Wide.over(self, divisor: Wide) -> Wide {
   sum_of(quotient, @minus(divisor.times(quotient)).rounded / divisor.rounded)
 }
 
+// A number that rounds to a bound but lies past it is moved too. NaN stays NaN.
+pub fn Wide.clamp(self, low: F64, high: F64) -> Wide {
+  if @exceeds(Wide(high)) { Wide(high) } else if Wide(low).exceeds(self) { Wide(low) } else { self }
+}
+
 // This is false if either is NaN.
 pub fn Wide.exceeds(self, other: Wide) -> Bool {
   @rounded > other.rounded or (@rounded == other.rounded and @rest > other.rest)

@@ -24,3 +24,9 @@ test "a quotient has about 31 digits" (top: u32, bottom: u32) {
   quotient = scale.times(a).over(scale.times(b))
   expect quotient.times(b).minus(Wide(a)).rounded.abs() <= 1e-31 * a
 }
+
+test "clamping goes by all of a number's digits" {
+  (above, below) = (Wide { rounded: 1.0, rest: 1e-25 }, Wide { rounded: 1.0, rest: -1e-25 })
+  expect above.clamp(0.0, 1.0) == Wide(1.0) and below.clamp(0.0, 1.0) == below
+  expect below.clamp(1.0, 2.0) == Wide(1.0) and above.clamp(1.0, 2.0) == above
+}
