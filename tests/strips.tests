@@ -2,7 +2,8 @@
 // ends carries nearly all of the flow, so that estimate alone decides when the values have
 // converged.
 
-import resistors { Options, Outcome, Solution, solve }
+import random
+import resistors { Options, Outcome, Solution, fill_labels, solve }
 import ./model { Model }
 import ./shapes { are_near, network_of }
 
@@ -52,4 +53,28 @@ test "a band converges to within the tolerance" {
   strip = Strip(:band, 762, 4, 476)
   values = strip.solve(Options { tolerance: 2.5e-8 }).or_fail().values
   expect values[104].is_near(0.8865620849, 2.5e-8) and are_near(values, strip.truth(), 2.5e-8)
+}
+
+// An estimate that's poor enough to miss the tolerance is too rare to draw. But a solver that
+// allows one also comes near the tolerance on many strips, so this asks for room to spare.
+test "converged values and scores are well within any tolerance, at any limit" (seed: u32) {
+  var rng = random.new(seed)
+  size = 100 + rng.below(300)
+  strip = Strip(Weave.all[rng.below(2)], size, 3 + rng.below(6), 1 + rng.below(size - 2))
+  (network, truth) = (network_of(size, strip.edges), strip.truth())
+  for max_iterations in [rng.below(10), rng.below(25), 1000, 1000, 1000] {
+    options = Options { tolerance: 0.9 * 10.0.pow(-11.0 * rng.float()), max_iterations }
+    :converged(solution) = strip.solve(options) else {
+      expect max_iterations < 1000
+      continue
+    }
+
+    error = options.tolerance / 8.0
+    expect are_near(solution.values, truth, error)
+    for node, found in fill_labels(network, [(0, 1), (size - 1, 0)], options).or_fail() {
+      guess = found else panic("a strip is connected")
+      chance = if guess.label == 1 { truth[node] } else { 1.0 - truth[node] }
+      expect guess.confidence.is_near(chance, error)
+    }
+  }
 }
