@@ -6,7 +6,8 @@ None.
 ## Rules that always hold
 1. The values that I fixed come back unchanged, whether or not the result converged.
 2. At every node that I didn't fix, the flows balance to within the reported residual.
-3. A result that isn't accurate is marked unconverged. A converged one has no NaN or overflow in it.
+3. A result that isn't accurate is marked unconverged. A converged one has no NaN or overflow in it, and
+   its values are within the tolerance of the true ones, apart from being rounded to floats.
 4. A piece with no fixed value and unbalanced injections is refused, and I'm told exactly its nodes.
    No other piece is refused.
 5. Each edge's flow is its conductance times the drop in value along it.
@@ -67,8 +68,9 @@ None.
   to the sum that a node's balanced scores are scaled by. If that sum is 0, the scores stay 0.
 - A node may be given the same fixed value or label twice.
 - Fixed, grounded or labeled nodes cut a network into regions. The tolerance and `max_iterations` apply to
-  each region, and to each label, and a solution's `iterations` is the total. A label's scores that
-  converge within the limit may get as many iterations again and no more, which rules 7 and 9 need.
+  each region, and to each label, and a solution's `iterations` is the total. For a ranking or a balanced
+  answer, scores that converge within the limit may get as many iterations again and no more, which rules
+  7 and 9 need.
 - A region that has stopped getting closer is given up as unconverged, however large the limit. That's
   after 12 rounds of refining in a row in which neither its imbalance nor its values' estimated error, where
   that's still too large, has come a tenth below its last gain. A round ends after 100 such iterations.

@@ -49,8 +49,10 @@ one or fails with `Unconverged`, and `best_effort()` takes either. An unconverge
 off, or not finite.
 
 `Options { tolerance: 1e-10, max_iterations: 1000 }` are the defaults. To converge, the imbalances
-have to be within the tolerance of the flow that passes through, and the values' estimated errors
-within the tolerance of their range. These may not converge:
+have to be within the tolerance of the flow that passes through. Converged values are within the
+tolerance of the true ones, as a fraction of their range, apart from being rounded to floats. **That rests
+on an estimate of their error, and not on a proved bound.** The estimate can be several times too low, so it
+has to be within a 64th of the tolerance. These may not converge:
 - Conductances that differ by more than about 15 powers of ten, as a narrow Gaussian kernel's do.
 - Values so far from 0 that the drop along a good conductor is under about 1e-22 of them. Subtract
   the common part from the fixed values first.
@@ -178,12 +180,11 @@ the flow in a very good conductor is right even if its ends round to the same va
 
 With a million nodes, on one core, test/large.stet took 0.5 s for a chain, 6 s for a square grid and
 21 s for three million random edges, in at most 1.1 GB. Each resistance takes one such solve, and so
-does each label, so the time for labels is their number times the network's size. If a label's scores
-converge with little to spare, they're refined further, so that their errors don't decide a tie. That
-may take up to `max_iterations` more, and never changes whether plain filling converges.
+does each label, so the time for labels is their number times the network's size.
 
-A ranking or a balanced answer keeps a score for each label that a node could meet first, and a label
-still gets at most twice `max_iterations`. With a few labels, they took 1.1 to 2 times as long as plain
+A ranking or a balanced answer keeps a score for each label that a node could meet first. It may refine
+converged scores further, so that their errors don't decide a tie, and then a label gets at most twice
+`max_iterations`. With a few labels, they took 1.1 to 2 times as long as plain
 filling, and 100,000 small pieces with labels of their own took 0.15 s. With 100 to 1,000 labels in one
 region they took up to 2.6 times as long, and 3.2 for a balanced ranking of 500 labels on a tree.
 
@@ -265,7 +266,7 @@ The code tests these of its own answer, and it's proved that one which fails is 
 - That a piece with no reference, or with a fixed value, gets exactly the values that it would if
   `references` were empty.
 - That labels which are equal on paper are found to be tied in a converged answer. That rests on the
-  solver's estimate of its error, so it aims for a 64th of the tolerance in each score.
+  solver's estimate of its error, which has to be within a 64th of the tolerance in each score.
 - That a label never wins where a walk could never meet it first, and that a ranking has exactly the
   labels that a walk could, once each.
 - The masses, the balanced scores and their winner, and the order of a ranking. That includes that

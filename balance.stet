@@ -6,7 +6,7 @@
 
 import math
 import ./network { Network }
-import ./scores { Row, Scores, are_of, as_chance, blur_per_error, score_sharpness }
+import ./scores { Row, Scores, are_of, as_chance, blur_per_error }
 import ./solver/region { Options, Region, Settled, Tolerance }
 import ./solver/wide { Wide }
 
@@ -49,7 +49,7 @@ pub fn Masses.score(edit self, take free: Region, known: [Int?], options: Option
 
   // An error in a chance grows by at most the piece's size over its label's mass, and the errors of
   // all the labels at a node add up.
-  for_unit_mass = score_sharpness * F64(@sizes[piece]) * (F64(scored.labels.size) + spare_sharpness)
+  for_unit_mass = F64(@sizes[piece]) * (F64(scored.labels.size) + spare_sharpness)
   sharpness = List.filled_by(scored.labels.size, at => {
     counted = @by_label[(piece, scored.labels[at])].total.rounded
     for_unit_mass / (counted + least_sum(scored.columns[at]))
@@ -83,6 +83,9 @@ fn Mass.with_chances(self, column: Settled) -> Mass {
   }
 }
 
+// A balanced score's estimated error has to be this many times smaller than the tolerance.
+const balanced_margin = 16.0
+
 // The balanced scores at the node that has this position in a region.
 pub fn row(scored: Scores, masses: [Mass], position: Int, tolerance: Tolerance) -> Row {
   var shares = List.filled_by(masses.size, at => {
@@ -102,7 +105,7 @@ pub fn row(scored: Scores, masses: [Mass], position: Int, tolerance: Tolerance) 
   }
 
   error = from_chances / total.rounded + from_masses
-  is_converged = error * score_sharpness <= tolerance
+  is_converged = error * balanced_margin <= tolerance
   Row {
     scores: shares,
     blur: if is_converged { blur_per_error * error } else { 0.0 },

@@ -151,8 +151,7 @@ fn guess_in(
     invariant every lead in leads { has_only(lead, labels[turn..], is_converged) }
 
     held = border.map(rank => if rank == label { 1.0 } else { 0.0 })
-    var settled = free.settle(held, nothing, options)
-    free.sharpen(edit settled, held, nothing, options, score_sharpness)
+    settled = free.settle(held, nothing, options)
     is_converged = is_converged and settled.progress.is_converged
     for at in 0..free.nodes.size {
       invariant leads.size == if turn == labels.size - 1 { at } else { free.nodes.size }

@@ -137,7 +137,7 @@ fn Ranked.store(take self, edit rankings: [List<Guess<Int>>]) -> Bool {
 }
 
 // This is for telling close scores from equal ones, where the edge of a tie falls between them.
-const doubt_sharpness = 1e4 * score_sharpness
+const doubt_sharpness = 1e4
 
 fn rank_plainly(
   take free: region.Region,
@@ -150,8 +150,7 @@ fn rank_plainly(
   var scored = Scores(edit free, known, options)
   if scored.labels.size <= 1 { return unopposed(scored) }
 
-  // These are then the very scores that filling uses.
-  scored.sharpen(free, known, options, List.filled(scored.labels.size, score_sharpness))
+  // Until they're sharpened, these are the very scores that filling uses.
   var rankings = List<List<Guess<Int>>>(), doubtful = List<(Int, Guess<Int>)>()
   var is_converged = true
   for at in 0..scored.nodes.size {

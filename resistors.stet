@@ -18,7 +18,7 @@ import ./lead { Lead }
 import ./network
 import ./outcome
 import ./ranking { Ranking }
-import ./scores { Row, Scores, are_of, as_chance, border_ranks, score_sharpness }
+import ./scores { Row, Scores, are_of, as_chance, border_ranks }
 import ./solver/region
 import ./solver/wide { Wide }
 

@@ -3,11 +3,6 @@
 import ./solver/region { Options, Region, Settled }
 import ./solver/wide { Wide }
 
-// Scores that are equal on paper are only found to be tied if their errors add up to less than the
-// tolerance. Converging leaves each an estimated quarter of it, but that estimate has been seen to
-// be several times too low.
-pub const score_sharpness = 16.0
-
 // Two scores may each be off by several times their estimated error.
 pub const blur_per_error = 8.0
 

@@ -12,9 +12,9 @@ pub data Options {
   // The error that's allowed, as a fraction of the flow through the network and of its range of
   // values. Labels whose scores differ by no more than this are tied.
   tolerance: Tolerance = 1e-10,
-  // The most iterations to spend on any one region, for any one label. A label's scores that
-  // converge within them may get as many again, to tell its ties from its leads. A region that has
-  // stopped getting closer is given up sooner, so the largest limit, 2^56, can stand for none.
+  // The most iterations to spend on any one region, for any one label. For a ranking or a balanced
+  // answer, scores that converge within them may get as many again. A region that has stopped
+  // getting closer is given up sooner, so the largest limit, 2^56, can stand for none.
   max_iterations: Size = 1000,
 }
 
@@ -120,6 +120,11 @@ pub data Progress {
 // later ones win back. A region is given up after this many in a row that bring it no closer.
 const max_idle_rounds = 12
 
+// The values' error is only estimated, by the rough elimination, and on a long strip that can be
+// several times too low. So the estimate has to be this many times smaller than the error may be.
+// That also keeps two scores that are equal on paper close enough to be tied.
+const estimate_margin = 16.0
+
 // Finds the free nodes' values, given the border's and the flow that's injected at each free node.
 pub fn Region.settle(edit self, held: [F64], injected: [Wide], options: Options) -> Settled {
   require held.size == @border.size, held.size > 0, injected.size == @nodes.size
@@ -211,14 +216,16 @@ fn Region.refine(
     balance = @balance(values, injected)
     error = Error.of(balance.imbalances, system.estimate(balance.imbalances))
 
-    // The margin covers a grounded node, which collects the imbalances of the regions around it.
-    goal = Error { flow: balance.throughput, value: max(spread(values), error.value) }.times(
+    // A quarter leaves room for a grounded node, which collects the imbalances of the regions
+    // around it.
+    allowed = Error { flow: balance.throughput, value: max(spread(values), error.value) }.times(
       options.tolerance / 4.0
     )
+    goal = Error { ..allowed, value: allowed.value / estimate_margin }
 
     is_finite = error.is_finite() and goal.is_finite()
     doubt = if is_finite and error.is_within(goal) { balance.doubt(system) } else { F64.infinity() }
-    is_converged = is_finite and doubt <= goal.value
+    is_converged = is_finite and doubt <= allowed.value
     if not is_finite { break }
 
     error_share = error.value / goal.value
