@@ -2,7 +2,7 @@
 // converge or takes too many iterations. An argument sets the number of nodes.
 
 import random
-import resistors { Edge, Network, Scoring }
+import resistors { Edge, Network, Options, Scoring }
 
 // A rocky plate's conductances range over 12 powers of ten. A tangle is linked at random, and hubs
 // are what you get when new nodes link to popular ones.
@@ -124,6 +124,36 @@ fn measure_small_pieces(count: Int) {
   }
 }
 
+// The hubs are a path, and each has `count` complete groups, which hang from it by their first
+// nodes. A flow from the first group to the last crosses each of those two with a resistance of 2 /
+// size.
+fn cross_groups(hubs: Int, count: Int, size: Int) {
+  var edges = List.filled_by(hubs - 1, hub => Edge { from: hub, to: hub + 1, conductance: 1.0 })
+  for group in 0..hubs * count {
+    first = hubs + size * group
+    for from in first..first + size {
+      for to in first..from { edges.push(Edge { from, to, conductance: 1.0 }) }
+    }
+
+    edges.push(Edge { from: group / count, to: first, conductance: 1.0 })
+  }
+
+  network = Network(hubs + hubs * count * size, edges)
+  (source, sink) = (hubs + 1, network.node_count() - 2)
+  expected = F64(hubs + 1) + 4.0 / F64(size)
+  options = Options { max_iterations: 100 }
+
+  start = Clock.monotonic()
+  solution = resistors.solve(network, [(sink, 0.0)], [(source, 1.0)], options).or_fail()
+  Console.print(
+    "{hubs * count} groups of {size}: {solution.iterations} iterations, {seconds_since(start)}"
+  )
+  ohms = resistors.resistance(network, source, sink, options).or_fail()
+  if not (solution.values[source].is_near(expected, 1e-9) and ohms.is_near(expected, 1e-9)) {
+    fail WrongAnswer {}
+  }
+}
+
 fn main() {
   size = if Env.args() is [count] {
     count.to_int() else panic("give a number of nodes")
@@ -150,4 +180,6 @@ fn main() {
   rank_small_pieces(100_000)
   measure_from_electrode(size.isqrt())
   measure_small_pieces(500_000)
+  cross_groups(1, 149, 150)
+  cross_groups(3, 99, 100)
 }
