@@ -77,6 +77,7 @@ None.
 - A ranking or a balanced answer may take as long as README.md says: about twice as long as plain filling
   with a few labels, and about 3.2 times with hundreds. It may keep a score for each label that a node
   could meet first, and for no other.
+- Dense groups on a few hubs converge in tens of iterations, whatever the number and size of the groups.
 - The solver needn't reach every network. What's beyond it is marked unconverged, and README.md says
   what that is. Each label may cost a solve.
 - The same input always gets the same answer.

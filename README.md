@@ -176,7 +176,8 @@ Scores that aren't numbers come last. These may be unconverged where plain filli
 
 Parallel links, links in series and dead ends are removed exactly. What's left is solved by conjugate
 gradients, preconditioned by approximate elimination. Values are refined in double-length floats, so
-the flow in a very good conductor is right even if its ends round to the same value.
+the flow in a very good conductor is right even if its ends round to the same value. The elimination
+leaves a hub until what hangs from it is gone, so dense groups on a few hubs take tens of iterations.
 
 With a million nodes, on one core, test/large.stet took 0.5 s for a chain, 6 s for a square grid and
 21 s for three million random edges, in at most 1.1 GB. Each resistance takes one such solve, and so

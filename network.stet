@@ -92,7 +92,7 @@ internal fn Edge.other_end(self, node: Int) -> Int {
 }
 
 // Splits the network into its connected pieces, as if the nodes that are left out weren't there.
-// Each piece begins with its lowest node, and the pieces are in the order of those.
+// Each is listed breadth first from its lowest node, and the pieces are in the order of those.
 internal fn Network.pieces(self, is_left_out: [Bool]) -> List<List<Int>> {
   require is_left_out.size == @node_count()
 

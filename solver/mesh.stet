@@ -6,6 +6,7 @@
 
 import random
 import ../network { Edge }
+import ./tree { Tree }
 
 type Link { node: Size, conductance: F64 }
 
@@ -130,16 +131,22 @@ pub fn Mesh.remaining_edges(edit self) -> List<Edge> {
 // those links, as in Gao, Kyng and Spielman's "Robust and Practical Solution of Laplacian Equations
 // by Approximate Elimination".
 pub fn Mesh.remove_all_roughly(edit self) -> Removals {
-  var removals = Removals {}, nodes = @remaining(), tails = List<F64>()
+  var removals = Removals {}, nodes = @remaining(), tails = List<F64>(), tree = @spanning_tree()
   var rng = random.new(0)  // The same network always gets the same answer.
   while not nodes.is_empty() {
-    // Nodes with few neighbors go first, since they add the least error.
-    var total_degree = 0
-    for node in nodes { total_degree += @merge_parallel(node) }
-    max_degree = total_degree.ceil_div(nodes.size)
+    // A hub may be all that joins its branches, and a few random links would be a poor stand-in for
+    // that. So it waits for them to go, however few neighbors it has. A leaf is always ready.
+    ready = nodes.filter(node => not tree.is_hub(node))
 
-    for node in nodes {
-      if @merge_parallel(node) > max_degree { continue }
+    // Of the others, those with few neighbors go first, since they add the least error.
+    var total_degree = 0
+    for node in ready { total_degree += @merge_parallel(node) }
+    max_degree = total_degree.ceil_div(ready.size)
+
+    // This order takes children before their parents, so that few nodes have to wait.
+    for node in reverse nodes {
+      if tree.is_hub(node) or @merge_parallel(node) > max_degree { continue }
+      tree.remove(node)
       var links = @remove(node, edit removals)
       @join_by_random_tree(edit links, edit tails, edit rng)
     }
@@ -148,6 +155,18 @@ pub fn Mesh.remove_all_roughly(edit self) -> Removals {
   }
 
   removals
+}
+
+// Hangs each node from its lowest neighbor, or from the ground if it has no lower one. A region's
+// nodes are numbered breadth first, so this gives a hub a child in each part that it leads to.
+fn Mesh.spanning_tree(self) -> Tree {
+  var parents = List.filled(@ground(), @ground())
+  for node in 0..@ground() {
+    lowest = @links[node].min_by(link => link.node)
+    if lowest is some(link) and link.node < node { parents[node] = link.node }
+  }
+
+  Tree(parents)
 }
 
 // Joins each neighbor to one that had a stronger link, chosen in proportion to that link.

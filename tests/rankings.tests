@@ -120,11 +120,18 @@ test "labels that are equal on paper keep their order where their errors straddl
 }
 
 test "a ranking is unconverged if filling picks the later of two labels that are equal on paper" {
-  (seed, size, label_count, tolerance) = each((115, 2, 3, 0.25), (47, 200, 4, 0.5))
-  (network, known) = mirrored(seed, size, label_count)
-  guesses = fill_labels(network, known, Options { tolerance }).or_fail()
-  expect guesses[2 * size..3 * size].any(guess => guess?.label == 1)
-  expect rank_labels(network, known, Options { tolerance }) is :unconverged(_)
+  // Which networks it does that in depends on the solver's errors, so this looks for them.
+  (seeds, size, label_count, tolerance) = each((2000, 2, 3, 0.25), (100, 200, 4, 0.5))
+  var found = 0
+  for seed in 0..seeds {
+    (network, known) = mirrored(seed, size, label_count)
+    guesses = fill_labels(network, known, Options { tolerance }).or_fail()
+    if not guesses[2 * size..3 * size].any(guess => guess?.label == 1) { continue }
+    expect rank_labels(network, known, Options { tolerance }) is :unconverged(_)
+    found += 1
+  }
+
+  expect found > 0
 }
 
 test "scores that are merely close don't keep a loose ranking from converging" {
