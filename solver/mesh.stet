@@ -15,6 +15,8 @@ pub type Mesh {
   // ground is never removed, so its own list is left empty.
   links: List<List<Link>>,
   is_removed: List<Bool>,
+  // How many of each node's links have been merged into others.
+  merge_counts: List<Int>,
   // Scratch space for `merge_parallel`: where each neighbor was last put in a list.
   positions: List<Size>,
 }
@@ -23,6 +25,7 @@ pub fn Mesh.new(ground: Size, edges: [Edge]) -> Mesh {
   var mesh = Mesh {
     links: List.filled(ground + 1, List<Link>()),
     is_removed: List.filled(ground + 1, false),
+    merge_counts: List.filled(ground + 1, 0),
     positions: List.filled(ground + 1, Size(0)),
   }
 
@@ -47,6 +50,7 @@ fn Mesh.merge_parallel(edit self, node: Size) -> Size {
     position = @positions[link.node]
     if position < kept and links[position].node == link.node {
       links[position].conductance += link.conductance
+      @merge_counts[node] += 1
     } else {
       @positions[link.node] = kept
       links[kept] = link
@@ -148,7 +152,8 @@ pub fn Mesh.remove_all_roughly(edit self) -> Removals {
       if tree.is_hub(node) or @merge_parallel(node) > max_degree { continue }
       tree.remove(node)
       var links = @remove(node, edit removals)
-      @join_by_random_tree(edit links, edit tails, edit rng)
+      draws = @draws_for(node, links.size)
+      @join_by_random_tree(edit links, edit tails, edit rng, draws)
     }
 
     nodes.retain(node => not @is_removed[node])
@@ -169,13 +174,21 @@ fn Mesh.spanning_tree(self) -> Tree {
   Tree(parents)
 }
 
-// Joins each neighbor to one that had a stronger link, chosen in proportion to that link.
-// `tails` is scratch space.
+// Along a strip or a grid, each removal builds on the errors of the last, and a second draw keeps
+// them down. Links often merge there, which makes room for the extra ones. Where they don't, or a
+// node has many neighbors, they'd cost more time than they save.
+fn Mesh.draws_for(self, node: Size, degree: Size) -> Size {
+  if degree <= 10 and degree <= 2 * @merge_counts[node] { 2 } else { 1 }
+}
+
+// Joins each neighbor to one that had a stronger link, chosen in proportion to that link. With
+// several draws, that new link is split among them. `tails` is scratch space.
 fn Mesh.join_by_random_tree(
   edit self,
   edit links: [Link],
   edit tails: List<F64>,
   edit rng: random.Rng,
+  draws: Size,
 ) {
   links.sort_with((a, b) => a.conductance < b.conductance)
 
@@ -186,9 +199,13 @@ fn Mesh.join_by_random_tree(
 
   for at in 0..links.size - 1 {
     stronger = tails[at + 1]
-    drawn = rng.float() * stronger
-    partner = at + 1 + tails[at + 2..].partition_point(tail => tail > drawn)
-    @join(links[at].node, links[partner].node, links[at].conductance * (stronger / tails[0]))
+    conductance = links[at].conductance * (stronger / tails[0]) / F64(draws)
+    for draw in 0..draws {
+      // Each draw has its own share of the range, so that they seldom pick the same partner.
+      drawn = (F64(draw) + rng.float()) / F64(draws) * stronger
+      partner = at + 1 + tails[at + 2..].partition_point(tail => tail > drawn)
+      @join(links[at].node, links[partner].node, conductance)
+    }
   }
 }
 

@@ -41,11 +41,11 @@ test "what's left is numbered afresh, with the ground last" {
 }
 
 test "on average, a random tree has the links of an exact removal" {
-  trials = 4000
+  (trials, draws) = (4000, each(1, 2))
   var mesh = mesh_of(4, []), tails = List<F64>(), rng = random.new(1)
   for _ in 0..trials {
     var links = List.filled_by(4, node => Link { node, conductance: F64(4 - node) })
-    mesh.join_by_random_tree(edit links, edit tails, edit rng)
+    mesh.join_by_random_tree(edit links, edit tails, edit rng, draws)
   }
 
   for node in 0..4 {

@@ -161,3 +161,8 @@ test "of the largest net injections, the lowest node's takes the leftover, if th
   values = values_past_weak_edge(5, [(3, 0.3), (4, -0.3), (4, -1e-300)])
   expect are_near(values, [0.0, -0.1, -0.4, -0.4277555756, -0.7277555756])
 }
+
+test "a plate of 10,000 nodes converges within 50 iterations" {
+  options = Options { max_iterations: 50 }
+  expect solve(grid(100, (_, _) => 1.0), [(0, 1.0), (9999, 0.0)], options: options) is :converged(_)
+}
