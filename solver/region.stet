@@ -120,11 +120,6 @@ pub data Progress {
 // later ones win back. A region is given up after this many in a row that bring it no closer.
 const max_idle_rounds = 12
 
-// The values' error is only estimated, by the rough elimination, and on a long strip that can be
-// several times too low. So the estimate has to be this many times smaller than the error may be.
-// That also keeps two scores that are equal on paper close enough to be tied.
-const estimate_margin = 16.0
-
 // Finds the free nodes' values, given the border's and the flow that's injected at each free node.
 pub fn Region.settle(edit self, held: [F64], injected: [Wide], options: Options) -> Settled {
   require held.size == @border.size, held.size > 0, injected.size == @nodes.size
@@ -221,7 +216,7 @@ fn Region.refine(
     allowed = Error { flow: balance.throughput, value: max(spread(values), error.value) }.times(
       options.tolerance / 4.0
     )
-    goal = Error { ..allowed, value: allowed.value / estimate_margin }
+    goal = Error { ..allowed, value: estimate_goal(allowed.value) }
 
     is_finite = error.is_finite() and goal.is_finite()
     doubt = if is_finite and error.is_within(goal) { balance.doubt(system) } else { F64.infinity() }
@@ -248,6 +243,11 @@ fn Region.refine(
 
   Progress { iterations, is_converged, error_share, error: whole_error }
 }
+
+// The values' error is only estimated, by the rough elimination, and on a long strip that can be
+// several times too low. So the estimate has to be far below the error that's allowed, which also
+// keeps two scores that are equal on paper tied. Rounding alone adds a few of the smallest floats.
+fn estimate_goal(allowed: F64) -> F64 { min(allowed, max(allowed / 16.0, 2e-323)) }
 
 // The position in `border` of the edge out of the region that has the most conductance.
 fn Region.strongest_tie(self) -> Int {

@@ -327,6 +327,12 @@ test "with fixed values far from 0, whatever is called converged has the true va
   }
 }
 
+test "values among the smallest floats converge, if their flows don't underflow" {
+  edges = List.filled_by(25, at => (at / 5, at % 5, F64(1 + at % 3) * 1e100))
+  fixed = [(0, F64(each(4..16)) * 1e-313), (3, 0.0)]
+  expect Problem { size: 5, edges, fixed, injected: [] }.try_solving()
+}
+
 type Node = Int where 0 <= it < 5
 type Finite = F64 where it.is_finite()
 
