@@ -112,7 +112,8 @@ test "where the edge of a tie is right on equal labels, only filling's choice ca
 }
 
 test "labels that are equal on paper keep their order where their errors straddle such an edge" {
-  (seed, label_count, tolerance) = each((1, 4, 0.02), (550, 4, 0.001), (7, 30, 0.02))
+  (seed, label_count, tolerance) =
+    each((1, 4, 0.02), (550, 4, 0.001), (7, 30, 0.02), (39, 30, 0.02))
   (network, known) = mirrored(seed, 200, label_count)
   for ranking in rank_labels(network, known, Options { tolerance }).or_fail()[400..600] {
     expect places_out_of_order(ranking, (a, b) => a == 0 and b == 1).is_empty()

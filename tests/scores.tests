@@ -194,7 +194,8 @@ test "balanced scores that are equal on paper keep their order, at any limit on 
 }
 
 test "equal balanced scores keep their order where the edge of a tie is right on them" {
-  (seed, tolerance) = each((1533, 0.25), (16363, 0.2), (1270, 0.1))
+  (seed, tolerance) =
+    each((1533, 0.25), (16363, 0.2), (1270, 0.1), (13182, 0.25), (2584, 0.2), (4262, 0.1))
   (network, known) = mirrored(seed, 2, 3)
   problem = Problem.of(network, known)
   expect problem.try_ranking(problem.truth(:balanced), Options { tolerance }, :balanced)
