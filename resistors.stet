@@ -9,7 +9,7 @@
 
 pub module
 
-part labels, rankings
+part labels, rankings, proofs/resistors
 
 import ./audit
 import ./balance { Masses }
@@ -258,11 +258,7 @@ fn settle(network: Network, given: Conditions, grounding: Grounding, options: Op
 
   var net_injected = given.injected.map(flows => Wide.sum(flows))
   for (node, flow) in grounding.corrections {
-    invariant every other, flows in given.injected {
-      flows.size > 0
-        or net_injected[other].rounded == 0.0
-        or conditions.is_floating(network, other, given.fixed_pairs)
-    }
+    invariant every other, net in net_injected { is_accounted_for(net, network, other, given) }
 
     net_injected[node] = flow
   }
@@ -281,38 +277,8 @@ fn settle(network: Network, given: Conditions, grounding: Grounding, options: Op
     var free = found
     held = free.border.map(node => values[node].rounded)
     injected = free.nodes.map(node => net_injected[node])
-    spec is_passive =
-      conditions.is_passive(network, free.nodes[0], given.fixed_pairs, given.injected_pairs)
-    prove every node in free.nodes {
-      is_passive
-        or not conditions.is_passive(network, node, given.fixed_pairs, given.injected_pairs)
-    }
-
-    prove if is_passive {
-      every node in free.nodes { given.injected[node].size == 0 }
-    }
-
-    prove if is_passive {
-      every flow in injected { flow.rounded == 0.0 }
-    }
-
-    prove if is_passive {
-      every node in free.border { given.fixed[node] is not none }
-    }
-
-    prove if is_passive {
-      every value in held {
-        any pair in given.fixed_pairs {
-          network.are_joined(free.nodes[0], pair.0) and pair.1 == value
-        }
-      }
-    }
-
     settled = free.settle(held, injected, options)
-    prove every at, node in free.nodes {
-      is_confined(settled.values[at].rounded, network, node, given)
-    }
-
+    proof region_is_confined(network, given, free, held, injected, settled.values)
     for at, node in free.nodes { values[node] = settled.values[at] }
     iterations += settled.progress.iterations
     is_converged = is_converged and settled.progress.is_converged
