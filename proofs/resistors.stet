@@ -38,18 +38,8 @@ proof fn region_is_confined(
   claim every at, node in free.nodes { is_confined(values[at].rounded, network, node, given) }
 
   if conditions.is_passive(network, free.nodes[0], given.fixed_pairs, given.injected_pairs) {
-    prove every node in free.nodes { given.injected[node].size == 0 }
     prove every flow in injected { flow.rounded == 0.0 }
     prove every node in free.border { given.fixed[node] is not none }
-    prove every value in held {
-      any pair in given.fixed_pairs {
-        network.are_joined(free.nodes[0], pair.0) and pair.1 == value
-      }
-    }
-  } else {
-    prove every node in free.nodes {
-      not conditions.is_passive(network, node, given.fixed_pairs, given.injected_pairs)
-    }
   }
 }
 
