@@ -179,8 +179,8 @@ gradients, preconditioned by approximate elimination. Values are refined in doub
 the flow in a very good conductor is right even if its ends round to the same value. The elimination
 leaves a hub until what hangs from it is gone, so dense groups on a few hubs take tens of iterations.
 
-With a million nodes, on one core, test/large.stet took 0.5 s for a chain, 6 s for a square grid and
-21 s for three million random edges, in at most 1.1 GB. Each resistance takes one such solve, and so
+With a million nodes, on one core, test/large.stet took 0.6 s for a chain, 3 s for a square grid and
+17 s for three million random edges, in at most 1.2 GB. Each resistance takes one such solve, and so
 does each label, so the time for labels is their number times the network's size.
 
 A ranking or a balanced answer keeps a score for each label that a node could meet first. It may refine
@@ -257,11 +257,12 @@ The code tests these of its own answer, and it's proved that one which fails is 
 
 ### Only tested
 - That the solver converges, that `solve` keeps to `max_iterations`, and that a label keeps to twice
-  that.
+  that. That dense groups on a few hubs take tens of iterations.
 - That converged values, flows, resistances and confidences are within the tolerance of the true ones,
   and that a node's label is tied for its likeliest. They're compared with a solver in exact arithmetic, on
   drawn networks of up to 15 nodes, with numbers of either sign and pieces that have no fixed value.
-  Larger ones are compared with a plain dense solver, or with known results.
+  Larger ones are compared with a plain dense solver, or with known results. It rests on the solver's
+  estimate of its error.
 - That converged flows, and differences between values in one piece, agree to within the tolerance
   whichever reference you choose.
 - That a piece with no reference, or with a fixed value, gets exactly the values that it would if
