@@ -2,8 +2,9 @@ import math
 import random
 import resistors { Options, Solution, solve }
 import ./exact { Exact, is_larger_sum, solve_exactly }
+import ./helpers/checks { are_near }
+import ./helpers/shapes { network_of, random_edges }
 import ./model { Model }
-import ./shapes { are_near, network_of, random_edges }
 
 data Problem {
   size: Size,

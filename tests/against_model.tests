@@ -1,8 +1,9 @@
 import math
 import random
 import resistors { Network, Options, Piece, Solution, Unbalanced, solve }
+import ./helpers/checks { are_near }
+import ./helpers/shapes { network_of, random_edges }
 import ./model { Model }
-import ./shapes { are_near, network_of, random_edges }
 
 // Rules 1 and 2, which hold whether or not a solution converged.
 fn expect_honest(

@@ -1,6 +1,6 @@
 import resistors { Guess, Network, Options, Scoring, fill_labels, rank_labels }
 import ./rankings { converged, is_ranking }
-import ./shapes { grid, network_of }
+import ./helpers/shapes { grid, network_of, triples_of }
 
 fn balanced(network: Network, known: [(Int, Char)]) -> List<List<Guess<Char>>> {
   converged(network, known, scoring: :balanced)
@@ -34,7 +34,7 @@ test "equal balanced scores come in the order that they're listed" {
 }
 
 test "balanced scores are accurate where one mass is thousands of times another" {
-  plate = grid(100, (_, _) => 1.0).edges.map(edge => (edge.from, edge.to, 1.0))
+  plate = triples_of(grid(100, (_, _) => 1.0))
   to_a = List.filled_by(10_000, node => (node, 10_000, 1.0))
   to_b = List.filled_by(10_000, node => (node, 10_001, 0.0001))
   network = network_of(10_002, plate + to_a + to_b)

@@ -2,7 +2,8 @@
 
 import random
 import resistors { Network, Options, Scoring, fill_labels, rank_labels, resistance, solve }
-import ./shapes { are_near, grid, network_of, random_edges }
+import ./helpers/checks { are_near }
+import ./helpers/shapes { grid, network_of, random_edges }
 
 const no_limit = Options { max_iterations: 1 << 56 }
 

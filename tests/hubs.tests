@@ -1,6 +1,6 @@
 import random
 import resistors { Network, Options, fill_labels, rank_labels, resistance, solve }
-import ./shapes { network_of }
+import ./helpers/shapes { network_of }
 
 // Dense groups, each tied to one or two of a few hubs. The groups may differ in size or lack some
 // of their edges, and the nodes are numbered at random.

@@ -1,8 +1,8 @@
 import random
-import resistors { Guess, Invalid, Network, Options, fill_labels }
+import resistors { Invalid, Network, Options, fill_labels }
 import ./exact { solve_exactly }
+import ./helpers/shapes { grid, network_of, path, random_edges, shifted, triples_of }
 import ./model { Model }
-import ./shapes { grid, network_of, random_edges }
 
 type Color = red | green | blue
 
@@ -11,8 +11,7 @@ fn colors(network: Network, known: [(Int, Color)]) -> List<Color?> {
 }
 
 test "a path takes the nearer label, and an exact tie the one that's listed first" {
-  network = network_of(5, [(0, 1, 1.0), (1, 2, 1.0), (2, 3, 1.0), (3, 4, 1.0)])
-  guesses = fill_labels<Text>(network, [(4, "dog"), (0, "cat")]).or_fail()
+  guesses = fill_labels<Text>(path(5), [(4, "dog"), (0, "cat")]).or_fail()
   expect guesses.filter_map(guess => guess?.label) == ["cat", "cat", "dog", "dog", "dog"]
   expect guesses.filter_map(guess => guess?.confidence) == [1.0, 0.75, 0.5, 0.75, 1.0]
 }
@@ -98,7 +97,7 @@ test "converged labels are the true ones, and up to 15 powers of ten they conver
 
 test "one region that doesn't converge marks the result, wherever it comes" {
   // Nodes 0 and 101 hang from the plate's known corners, and each is a region that needs no work.
-  plate = grid(10, (_, _) => 1.0).edges.map(edge => (edge.from + 1, edge.to + 1, 1.0))
+  plate = shifted(triples_of(grid(10, (_, _) => 1.0)), 1)
   network = network_of(102, plate + [(0, 1, 1.0), (100, 101, 1.0)])
   options = Options { max_iterations: 1 }
   expect fill_labels(network, [(1, 'a'), (100, 'b')], options) is :unconverged(_)

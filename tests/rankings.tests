@@ -1,7 +1,8 @@
 import random
 import resistors { Guess, Invalid, Network, Options, Scoring, fill_labels, rank_labels, solve }
 import ./exact { solve_exactly }
-import ./shapes { are_near, grid, mirrored, network_of }
+import ./helpers/checks { are_near }
+import ./helpers/shapes { grid, network_of, ring_with_labels, triples_of }
 
 pub fn is_ranking(found: [Guess<Char>], expected: [(Char, F64)]) -> Bool {
   found.map(guess => guess.label) == expected.map(pair => pair.0)
@@ -89,14 +90,14 @@ fn places_out_of_order(ranking: [Guess<Int>], are_equal: fn(Int, Int) -> Bool) -
 test "where the edge of a tie is right on equal labels, only filling's choice can be out of order" {
   (label_count, options) = (each(3, 4, 5), Options { tolerance: each(0.1, 0.25) })
   for seed in 0..300 {
-    (network, known) = mirrored(seed, 2, label_count)
+    (network, known) = ring_with_labels(seed, 2, label_count)
     outcome = rank_labels(network, known, options)
     rankings = outcome.best_effort()
     expect rankings.map(ranking => ranking.first())
       == fill_labels(network, known, options).or_fail()
     if rankings.any(ranking => ranking.is_empty()) { continue }
 
-    edges = network.edges.map(edge => (edge.from, edge.to, edge.conductance))
+    edges = triples_of(network)
     scores = List.filled_by(label_count, label => {
       held = known.map(((node, given)) => (node, if given == label { 1.0 } else { 0.0 }))
       solve_exactly(rankings.size, edges, held, []).values
@@ -114,7 +115,7 @@ test "where the edge of a tie is right on equal labels, only filling's choice ca
 test "labels that are equal on paper keep their order where their errors straddle such an edge" {
   (seed, label_count, tolerance) =
     each((1, 4, 0.02), (550, 4, 0.001), (7, 30, 0.02), (39, 30, 0.02))
-  (network, known) = mirrored(seed, 200, label_count)
+  (network, known) = ring_with_labels(seed, 200, label_count)
   for ranking in rank_labels(network, known, Options { tolerance }).or_fail()[400..600] {
     expect places_out_of_order(ranking, (a, b) => a == 0 and b == 1).is_empty()
   }
@@ -125,7 +126,7 @@ test "a ranking is unconverged if filling picks the later of two labels that are
   (seeds, size, label_count, tolerance) = each((2000, 2, 3, 0.25), (100, 200, 4, 0.5))
   var found = 0
   for seed in 0..seeds {
-    (network, known) = mirrored(seed, size, label_count)
+    (network, known) = ring_with_labels(seed, size, label_count)
     guesses = fill_labels(network, known, Options { tolerance }).or_fail()
     if not guesses[2 * size..3 * size].any(guess => guess?.label == 1) { continue }
     expect rank_labels(network, known, Options { tolerance }) is :unconverged(_)

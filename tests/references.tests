@@ -1,5 +1,6 @@
 import resistors { Invalid, Options, Outcome, Piece, Solution, Unbalanced, solve }
-import ./shapes { are_near, grid, network_of }
+import ./helpers/checks { are_near }
+import ./helpers/shapes { grid, network_of }
 
 fn solve_path(references: [Int], fixed: [(Int, F64)] = []) -> Outcome<Solution> {
   network = network_of(3, [(0, 1, 1.0), (1, 2, 0.5)])

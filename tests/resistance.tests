@@ -1,8 +1,8 @@
 import random
 import resistors { Edge, Invalid, Network, Options, resistance }
 import ./exact { solve_exactly }
+import ./helpers/shapes { grid, network_of, random_edges }
 import ./model { Model }
-import ./shapes { grid, network_of, random_edges }
 
 fn ohms(network: Network, from: Int, to: Int) -> F64 { resistance(network, from, to).or_fail() }
 

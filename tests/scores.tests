@@ -3,14 +3,13 @@
 import random
 import resistors { Guess, Network, Options, Scoring, fill_labels, rank_labels }
 import ./exact { solve_exactly }
+import ./helpers/shapes { grid, network_of, random_edges, ring_with_labels, shifted, triples_of }
 import ./model { Model }
-import ./shapes { grid, mirrored, network_of, random_edges }
 
 data Problem { size: Size, edges: List<(Int, Int, F64)>, known: List<(Int, Int)> }
 
 fn Problem.of(network: Network, known: [(Int, Int)]) -> Problem {
-  edges = network.edges.map(edge => (edge.from, edge.to, edge.conductance))
-  Problem { size: network.node_count(), edges, known }
+  Problem { size: network.node_count(), edges: triples_of(network), known }
 }
 
 fn random_problem(seed: Int, decades: F64) -> Problem {
@@ -132,11 +131,11 @@ test "converged rankings are the true ones, and up to 15 powers of ten they conv
 // among the labels carries nearly all of the flow, so their chances converge while still rough.
 fn lopsided(seed: Int, link: F64 = 0.2) -> Problem {
   var rng = random.new(seed)
-  plate = Problem.of(grid(8, (_, _) => 10.0.pow(2.0 * rng.float())), [])
+  plate = triples_of(grid(8, (_, _) => 10.0.pow(2.0 * rng.float())))
   heavy = List.filled_by(64, node => (node, 64, rng.float()))
   light = [65, 66].map(end => (rng.below(64), end, link * rng.float()))
   shortcut = [64, 65, 66].map(end => (67, end, 1e6)) + [(67, 0, 1e-3)]
-  edges = plate.edges + heavy + light + shortcut
+  edges = plate + heavy + light + shortcut
   Problem { size: 68, edges, known: [(64, 0), (65, 1), (66, 2)] }
 }
 
@@ -181,7 +180,7 @@ test "balanced scores that are equal on paper keep their order, at any limit on 
   seed: u32,
 ) {
   for (size, tolerance) in [(2, 0.1), (2, 0.25), (20, 0.1), (20, 1e-10), (20, 1e-20)] {
-    (network, known) = mirrored(seed, size, 2 + seed % 4)
+    (network, known) = ring_with_labels(seed, size, 2 + seed % 4)
     for max_iterations in [seed % 32, 1000] {
       outcome = rank_labels(network, known, Options { tolerance, max_iterations }, :balanced)
       expect outcome is :converged(_) or max_iterations < 1000
@@ -196,7 +195,7 @@ test "balanced scores that are equal on paper keep their order, at any limit on 
 test "equal balanced scores keep their order where the edge of a tie is right on them" {
   (seed, tolerance) =
     each((1533, 0.25), (16363, 0.2), (1270, 0.1), (13182, 0.25), (2584, 0.2), (4262, 0.1))
-  (network, known) = mirrored(seed, 2, 3)
+  (network, known) = ring_with_labels(seed, 2, 3)
   problem = Problem.of(network, known)
   expect problem.try_ranking(problem.truth(:balanced), Options { tolerance }, :balanced)
 }
@@ -205,7 +204,7 @@ test "another piece changes no score, even if it has the same labels and doesn't
   seed: u32,
 ) {
   (problem, other) = (lopsided(seed), random_problem(seed, 600.0))
-  edges = other.edges + problem.edges.map(((from, to, size)) => (from + 12, to + 12, size))
+  edges = other.edges + shifted(problem.edges, 12)
   known = other.known + problem.known.map(((node, label)) => (node + 12, label))
   for scoring in Scoring.all {
     alone = rank_labels(network_of(68, problem.edges), problem.known, scoring: scoring).or_fail()

@@ -1,5 +1,6 @@
 import resistors { Options, Piece, Unbalanced, Unconverged, solve }
-import ./shapes { are_near, grid, network_of }
+import ./helpers/checks { are_near }
+import ./helpers/shapes { grid, network_of, path, shifted, triples_of }
 
 test "a voltage divider" {
   network = network_of(3, [(0, 1, 1.0), (2, 1, 0.5)])
@@ -91,9 +92,8 @@ test "a small injection isn't lost among huge ones that cancel" {
 }
 
 test "the limit on iterations is for each region, over all its rounds, and they're added up" {
-  plate = grid(8, (from, to) => 10.0.powi(from * to % 13)).edges
-    .map(edge => (edge.from, edge.to, edge.conductance))
-  two_plates = plate + plate.map(((from, to, conductance)) => (from + 64, to + 64, conductance))
+  plate = triples_of(grid(8, (from, to) => 10.0.powi(from * to % 13)))
+  two_plates = plate + shifted(plate, 64)
   fixed = [(0, 1.0), (63, 0.0), (64, 1.0), (127, 0.0)]
   options = Options { tolerance: 1e-25, max_iterations: each(1..60) }
 
@@ -105,7 +105,7 @@ test "the limit on iterations is for each region, over all its rounds, and they'
 
 test "whole numbers that are off by one are refused, however many there are" {
   (size, amount) = each((2, 1e15), (1000, 1e10))
-  network = network_of(size, List.filled_by(size - 1, node => (node, node + 1, 1.0)))
+  network = path(size)
   injected = List.filled_by(size, node => (node, if node % 2 == 0 { amount } else { -amount }))
   pieces = [Piece { nodes: List.filled_by(size, node => node), net_injection: 1.0 }]
   expect solve(network, injected: injected + [(1, 1.0)]) fails Unbalanced { pieces }

@@ -4,8 +4,9 @@
 
 import random
 import resistors { Options, Outcome, Solution, fill_labels, solve }
+import ./helpers/checks { are_near }
+import ./helpers/shapes { network_of }
 import ./model { Model }
-import ./shapes { are_near, network_of }
 
 // In layers, a node is joined to all of the layer before. In a band, it's joined to the nodes just
 // before it.

@@ -1,12 +1,8 @@
 import random
-import resistors { Guess, Network, Options, fill_labels, solve }
+import resistors { Guess, Options, fill_labels, solve }
 import ./exact { solve_exactly }
+import ./helpers/shapes { grid, network_of, path, random_edges, ring_with_shortcut }
 import ./model { Model }
-import ./shapes { grid, network_of, random_edges }
-
-fn path(size: Size) -> Network {
-  network_of(size, List.filled_by(size - 1, node => (node, node + 1, 1.0)))
-}
 
 fn is_guess(found: Guess<Char>?, label: Char, confidence: F64) -> Bool {
   found is some(guess) and guess.label == label and guess.confidence.is_near(confidence, 1e-9)
@@ -133,29 +129,9 @@ test "a tolerance can be finer than a float" {
   expect is_guess(guesses[1], label, 0.5)
 }
 
-// A ring of random links, with its first half doubled into a left and a right that mirror each
-// other. Nodes 0 and 1 are tied to those, so their chances are equal from node `2 + 2 * size` on. A
-// shortcut between them carries nearly all of the flow, so the solver can stop as soon as its
-// estimate of the values' errors allows.
-fn mirrored_ring(seed: Int, size: Size) -> Network {
-  var rng = random.new(seed), edges = List<(Int, Int, F64)>()
-  for _ in 0..6 * size {
-    a = rng.below(2 * size)
-    b = (a + 1 + rng.below(4)) % (2 * size)
-    right = [a, b].map(at => 2 + size + at)
-    left = [a, b].map(at => if at < size { 2 + at } else { 2 + size + at })
-    edges.extend([(right[0], right[1], 1.0), (left[0], left[1], 1.0)])
-  }
-
-  (tied, shortcut) = (2 + rng.below(size), 2 + 3 * size)
-  edges.extend([(0, tied, 10.0), (1, tied + size, 10.0)])
-  edges.extend([(0, shortcut, 1e6), (1, shortcut, 1e6), (shortcut - 1, shortcut, 1e-3)])
-  network_of(shortcut + 1, edges)
-}
-
 // Also expects the labels to converge just when `solve` does for each one's scores.
 fn expect_mirror_ties(seed: Int, size: Size, options: Options) {
-  ring = mirrored_ring(seed, size)
+  ring = ring_with_shortcut(seed, size)
   for known in [[(0, 0), (1, 1)], [(1, 1), (0, 0)]] {
     outcome = fill_labels(ring, known, options)
     expect (outcome is :converged(_))
@@ -168,7 +144,7 @@ fn expect_mirror_ties(seed: Int, size: Size, options: Options) {
 test "a tie on paper holds where the solver's first estimate of its error is far too low" {
   (seed, size, tolerance) =
     each((33379, 60, 1e-10), (37414, 60, 1e-6), (4303, 60, 0.02), (17321, 30, 0.1))
-  expect fill_labels(mirrored_ring(seed, size), [(0, 0), (1, 1)], Options { tolerance })
+  expect fill_labels(ring_with_shortcut(seed, size), [(0, 0), (1, 1)], Options { tolerance })
     is :converged(_)
   for max_iterations in 0..30 {
     expect_mirror_ties(seed, size, Options { tolerance, max_iterations })
