@@ -1,15 +1,15 @@
 import resistors { Guess, Network, Options, Scoring, fill_labels, rank_labels }
-import ./rankings { converged, is_ranking }
+import ./helpers/checks { converged_rankings, is_ranking }
 import ./helpers/shapes { grid, network_of, triples_of }
 
 fn balanced(network: Network, known: [(Int, Char)]) -> List<List<Guess<Char>>> {
-  converged(network, known, scoring: :balanced)
+  converged_rankings(network, known, scoring: :balanced)
 }
 
 test "a mass is of the whole piece, and counts a known node once" {
   network = network_of(5, [(0, 1, 3.0), (1, 2, 2.0), (0, 3, 1.0), (3, 4, 1.0)])
   known = [(0, 'A')] + List.filled(each(1, 3), (2, 'B'))
-  expect is_ranking(converged(network, known)[1], [('A', 0.6), ('B', 0.4)])
+  expect is_ranking(converged_rankings(network, known)[1], [('A', 0.6), ('B', 0.4)])
 
   rankings = balanced(network, known)
   expect is_ranking(rankings[1], [('B', 12.0 / 19.0), ('A', 7.0 / 19.0)])
@@ -28,9 +28,9 @@ test "equal balanced scores come in the order that they're listed" {
   network = network_of(4, [(0, 1, 2.0), (1, 2, 1.0), (0, 3, 1.0)])
   known: [(Int, Char); 2] = each([(0, 'A'), (2, 'B')], [(2, 'B'), (0, 'A')])
   options = Options { tolerance: each(1e-10, 1e-24) }
-  rankings = converged(network, known, options, :balanced)
+  rankings = converged_rankings(network, known, options, :balanced)
   expect is_ranking(rankings[1], [(known[0].1, 0.5), (known[1].1, 0.5)])
-  expect is_ranking(converged(network, known)[1], [('A', 2.0 / 3.0), ('B', 1.0 / 3.0)])
+  expect is_ranking(converged_rankings(network, known)[1], [('A', 2.0 / 3.0), ('B', 1.0 / 3.0)])
 }
 
 test "balanced scores are accurate where one mass is thousands of times another" {
@@ -43,7 +43,7 @@ test "balanced scores are accurate where one mass is thousands of times another"
     (Scoring.balanced, 0.666655554074, 0.333344445926),
   )
 
-  rankings = converged(network, [(10_000, 'A'), (10_001, 'B')], scoring: scoring)
+  rankings = converged_rankings(network, [(10_000, 'A'), (10_001, 'B')], scoring: scoring)
   for ranking in rankings[..10_000] { expect is_ranking(ranking, [('A', a), ('B', b)]) }
 }
 
@@ -63,7 +63,7 @@ fn three_groups() -> (Network, List<(Int, Char)>) {
 
 test "balancing keeps the best-connected label from taking nearly everything" {
   (network, known) = three_groups()
-  expect converged(network, known).count(ranking => ranking[0].label == 'A') == 298
+  expect converged_rankings(network, known).count(ranking => ranking[0].label == 'A') == 298
 
   rankings = balanced(network, known)
   winners = rankings.map(ranking => ranking[0].label)

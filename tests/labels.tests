@@ -1,8 +1,7 @@
 import random
 import resistors { Invalid, Network, Options, fill_labels }
-import ./exact { solve_exactly }
+import ./helpers/chances { cut_off_nodes, true_chances }
 import ./helpers/shapes { grid, network_of, path, random_edges, shifted, triples_of }
-import ./model { Model }
 
 type Color = red | green | blue
 
@@ -45,19 +44,10 @@ test "each node gets the label that the model scores highest" {
   known = List.filled_by(5, node => (node, Color.all[rng.below(3)]))
   guesses = fill_labels(network_of(20, edges), known).or_fail()
 
-  model = Model(20, edges)
-  is_reached = List.filled_by(20, node => model.piece_of(node)[0] < known.size)
-  scores = Color.all.map(color => {
-    var fixed = Map.of(known, ((node, label)) => (node, if label == color { 1.0 } else { 0.0 }))
-    for node in 0..20 {
-      if not is_reached[node] { fixed[node] = 0.0 }
-    }
-
-    model.values(fixed, [])
-  })
-
+  cut_off = cut_off_nodes(20, edges, known)
+  scores = Color.all.map(color => true_chances(20, edges, known, color))
   for node, found in guesses {
-    expect (found is not none) == is_reached[node]
+    expect (found is none) == cut_off.has(node)
     guess = found else continue
     expect guess.confidence.is_near(scores[Int(guess.label)][node], 1e-9)
     expect scores.all(score => score[node] <= guess.confidence + 1e-9)
@@ -65,20 +55,15 @@ test "each node gets the label that the model scores highest" {
 }
 
 // Returns whether a random network's labels converged, and if they did, expects the true ones.
-fn try_random(seed: Int, decades: F64, options: Options = Options {}) -> Bool {
+fn try_filling(seed: Int, decades: F64, options: Options = Options {}) -> Bool {
   var rng = random.new(seed), nodes = List.filled_by(12, node => node)
   edges = random_edges(edit rng, 12, decades)
   rng.shuffle(edit nodes)
   known = nodes[..4].map(node => (node, Color.all[rng.below(3)]))
   :converged(guesses) = fill_labels(network_of(12, edges), known, options) else return false
 
-  model = Model(12, edges)
-  cut_off = nodes.filter(node => not model.piece_of(node).any(other => nodes[..4].has(other)))
-  scores = Color.all.map(color => {
-    fixed = known.map(((node, label)) => (node, if label == color { 1.0 } else { 0.0 }))
-    solve_exactly(12, edges, fixed + cut_off.map(node => (node, 0.0)), []).values
-  })
-
+  cut_off = cut_off_nodes(12, edges, known)
+  scores = Color.all.map(color => true_chances(12, edges, known, color))
   for node, found in guesses {
     expect (found is none) == cut_off.has(node)
     guess = found else continue
@@ -90,9 +75,9 @@ fn try_random(seed: Int, decades: F64, options: Options = Options {}) -> Bool {
 }
 
 test "converged labels are the true ones, and up to 15 powers of ten they converge" (seed: u32) {
-  expect try_random(seed, 15.0)
-  for decades in [40.0, 100.0] { _ = try_random(seed, decades) }
-  _ = try_random(seed, 3.0, Options { max_iterations: seed % 8 })
+  expect try_filling(seed, 15.0)
+  for decades in [40.0, 100.0] { _ = try_filling(seed, decades) }
+  _ = try_filling(seed, 3.0, Options { max_iterations: seed % 8 })
 }
 
 test "one region that doesn't converge marks the result, wherever it comes" {

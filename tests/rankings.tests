@@ -1,39 +1,21 @@
 import random
-import resistors { Guess, Invalid, Network, Options, Scoring, fill_labels, rank_labels, solve }
-import ./exact { solve_exactly }
-import ./helpers/checks { are_near }
+import resistors { Guess, Invalid, Options, Scoring, fill_labels, rank_labels }
+import ./helpers/chances { rough_chances, true_chances }
+import ./helpers/checks { converged_rankings, is_ranking }
 import ./helpers/shapes { grid, network_of, ring_with_labels, triples_of }
-
-pub fn is_ranking(found: [Guess<Char>], expected: [(Char, F64)]) -> Bool {
-  found.map(guess => guess.label) == expected.map(pair => pair.0)
-    and are_near(found.map(guess => guess.confidence), expected.map(pair => pair.1))
-}
-
-// Also expects each ranking to begin with what filling gives.
-pub fn converged(
-  network: Network,
-  known: [(Int, Char)],
-  options: Options = Options {},
-  scoring: Scoring = :plain,
-) -> List<List<Guess<Char>>> {
-  rankings = rank_labels(network, known, options, scoring).or_fail()
-  guesses = fill_labels(network, known, options, scoring).or_fail()
-  expect rankings.map(ranking => ranking.first()) == guesses
-  rankings
-}
 
 test "each place goes to the label that would win among those left" {
   network = network_of(4, [(0, 1, 320.0), (0, 2, 333.0), (0, 3, 347.0)])
   scores: [(Char, F64); 3] = [('A', 0.32), ('B', 0.333), ('C', 0.347)]
   (tolerance, order) = each((1e-10, [2, 1, 0]), (0.02, [1, 2, 0]), (0.03, [0, 1, 2]))
-  rankings = converged(network, [(1, 'A'), (2, 'B'), (3, 'C')], Options { tolerance })
+  rankings = converged_rankings(network, [(1, 'A'), (2, 'B'), (3, 'C')], Options { tolerance })
   expect is_ranking(rankings[0], order.map(at => scores[at]))
   expect is_ranking(rankings[1], [('A', 1.0)])
 }
 
 test "a ranking has just the labels that a walk could meet first" {
   network = network_of(5, [(0, 1, 1.0), (1, 2, 1.0), (2, 3, 1.0)])
-  rankings = converged(network, [(0, 'A'), (1, 'B'), (3, 'C')], scoring: each(Scoring.all))
+  rankings = converged_rankings(network, [(0, 'A'), (1, 'B'), (3, 'C')], scoring: each(Scoring.all))
   expect is_ranking(rankings[2], [('B', 0.5), ('C', 0.5)]) and rankings[4].is_empty()
 }
 
@@ -48,7 +30,7 @@ test "invalid input is refused" {
 
 test "a label is ranked however small its score" {
   network = network_of(4, [(0, 1, 1e-300), (0, 2, 1.0), (0, 3, 1.0)])
-  rankings = converged(network, [(1, 'A'), (2, 'B'), (3, 'C')], scoring: each(Scoring.all))
+  rankings = converged_rankings(network, [(1, 'A'), (2, 'B'), (3, 'C')], scoring: each(Scoring.all))
   expect is_ranking(rankings[0], [('B', 0.5), ('C', 0.5), ('A', 0.0)])
 }
 
@@ -58,15 +40,10 @@ test "an unconverged ranking follows the same rule on the scores that it has" {
   options = Options { tolerance: each(1e-10, 0.05), max_iterations: each(0, 1, 2) }
   :unconverged(rankings) = rank_labels(plate, known, options) else panic("it converged")
 
-  scores = List.filled_by(4, label => {
-    held = known.map(((node, given)) => (node, if given == label { 1.0 } else { 0.0 }))
-    solve(plate, held, options: options).best_effort().values
-  })
+  scores = List.filled_by(4, label => rough_chances(plate, known, label, options))
 
   for node, ranking in rankings {
-    var left =
-      List.filled_by(4, label => Guess { label, confidence: scores[label][node].clamp(0.0, 1.0) })
-
+    var left = List.filled_by(4, label => Guess { label, confidence: scores[label][node] })
     if known.any(pair => pair.0 == node) { left.retain(guess => guess.confidence == 1.0) }
     expect ranking.size == left.size
     for guess in ranking {
@@ -98,10 +75,7 @@ test "where the edge of a tie is right on equal labels, only filling's choice ca
     if rankings.any(ranking => ranking.is_empty()) { continue }
 
     edges = triples_of(network)
-    scores = List.filled_by(label_count, label => {
-      held = known.map(((node, given)) => (node, if given == label { 1.0 } else { 0.0 }))
-      solve_exactly(rankings.size, edges, held, []).values
-    })
+    scores = List.filled_by(label_count, label => true_chances(rankings.size, edges, known, label))
 
     var wrong = List<Int>()
     for node, ranking in rankings {
@@ -140,5 +114,5 @@ test "scores that are merely close don't keep a loose ranking from converging" {
   var rng = random.new(each(0..5)), nodes = List.filled_by(900, node => node)
   rng.shuffle(edit nodes)
   known = List.filled_by(30, at => (nodes[at], ['A', 'B', 'C', 'D', 'E'][at % 5]))
-  _ = converged(grid(30, (_, _) => 1.0), known, Options { tolerance: each(0.1, 0.5) })
+  _ = converged_rankings(grid(30, (_, _) => 1.0), known, Options { tolerance: each(0.1, 0.5) })
 }

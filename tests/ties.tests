@@ -1,12 +1,8 @@
 import random
 import resistors { Guess, Options, fill_labels, solve }
-import ./exact { solve_exactly }
+import ./helpers/chances { cut_off_nodes, held_for, rough_chances, true_chances }
+import ./helpers/checks { is_guess }
 import ./helpers/shapes { grid, network_of, path, random_edges, ring_with_shortcut }
-import ./model { Model }
-
-fn is_guess(found: Guess<Char>?, label: Char, confidence: F64) -> Bool {
-  found is some(guess) and guess.label == label and guess.confidence.is_near(confidence, 1e-9)
-}
 
 test "the middle of a path goes to the end that's listed first" {
   known: [(Int, Char); 2] = each([(0, 'A'), (10, 'B')], [(10, 'B'), (0, 'A')])
@@ -63,23 +59,16 @@ test "a label that a walk can meet first is in a tie, however small its chance" 
   expect is_guess(guesses[0], 'A', 0.0)
 }
 
-// What to fix, to make each node's value the score of one label.
-fn held_for(label: Int, known: [(Int, Int)]) -> List<(Int, F64)> {
-  known.map(((node, given)) => (node, if given == label { 1.0 } else { 0.0 }))
-}
-
 test "an unconverged answer follows the same rule on the scores that it has" {
   plate = grid(9, (_, _) => 1.0)
   known: [(Int, Int); 4] = [(0, 0), (8, 1), (72, 2), (80, 3)]
   options = Options { tolerance: each(1e-10, 0.05), max_iterations: each(0, 1, 2) }
   :unconverged(guesses) = fill_labels(plate, known, options) else panic("it converged")
 
-  scores = List.filled_by(4, label => {
-    solve(plate, held_for(label, known), options: options).best_effort().values
-  })
+  scores = List.filled_by(4, label => rough_chances(plate, known, label, options))
 
   for node, guess in guesses {
-    chances = scores.map(values => values[node].clamp(0.0, 1.0))
+    chances = scores.map(values => values[node])
     label = chances.find_where(own => chances.all(other => other - own <= options.tolerance))
       else panic("the highest is tied with itself")
     expect guess == Guess { label, confidence: chances[label] }
@@ -93,11 +82,8 @@ test "with equal conductances, ties on paper go to the label that's listed first
   known = nodes[..5].map(node => (node, rng.below(4)))
   listed = Set.of(known.map(pair => pair.1)).keys()
 
-  model = Model(12, edges)
-  cut_off = nodes.filter(node => not model.piece_of(node).any(other => nodes[..5].has(other)))
-  scores = listed.map(label => {
-    solve_exactly(12, edges, held_for(label, known) + cut_off.map(node => (node, 0.0)), []).values
-  })
+  cut_off = cut_off_nodes(12, edges, known)
+  scores = listed.map(label => true_chances(12, edges, known, label))
 
   for tolerance in [1e-20, 1e-10, 0.02, 0.3, 0.99] {
     guesses = fill_labels(network_of(12, edges), known, Options { tolerance }).or_fail()
