@@ -1,46 +1,8 @@
-import math
 import random
-import resistors { Network, Options, Piece, Solution, Unbalanced, solve }
-import ./helpers/checks { are_near }
+import resistors { Options, Piece, Unbalanced, solve }
+import ./helpers/checks { are_near, expect_honest, expect_ohms_law }
 import ./helpers/shapes { network_of, random_edges }
 import ./model { Model }
-
-// Rules 1 and 2, which hold whether or not a solution converged.
-fn expect_honest(
-  network: Network,
-  fixed: [(Int, F64)],
-  injected: [(Int, F64)],
-  solution: Solution,
-) {
-  for (node, value) in fixed { expect solution.values[node] == value }
-  if solution.residual == F64.infinity() { return }
-
-  for node in 0..network.node_count() {
-    if fixed.any(pair => pair.0 == node) { continue }
-    var terms = injected.filter(pair => pair.0 == node).map(pair => pair.1)
-    for at, edge in network.edges {
-      if edge.to == node { terms.push(solution.flows[at]) }
-      if edge.from == node { terms.push(-solution.flows[at]) }
-    }
-
-    expect math.exact_sum(terms + [solution.residual]) >= 0.0
-    expect math.exact_sum(terms + [-solution.residual]) <= 0.0
-  }
-}
-
-// Rule 5, converged or not, to within the rounding of the values and the flow. That's a wide margin
-// for a very good conductor, so against_exact.tests also compares each flow with the true one.
-fn expect_ohms_law(network: Network, solution: Solution, may_overflow: Bool = false) {
-  for at, edge in network.edges {
-    (from, to) = (solution.values[edge.from], solution.values[edge.to])
-    if may_overflow and not (edge.conductance * (from - to)).is_finite() { continue }
-    rounding = 4.0 * F64.epsilon() * max(from.abs(), to.abs()) * edge.conductance
-    expect solution.flows[at].is_near(
-      edge.conductance * (from - to),
-      rounding + F64.smallest_normal(),
-    )
-  }
-}
 
 fn expect_values(found: [F64], expected: [F64]) {
   largest = expected.map(value => value.abs()).max() else 0.0
@@ -90,7 +52,7 @@ test "a small network is solved or refused as the model says" (
 }
 
 // Checks a random network, and returns whether it converged.
-fn try_random(seed: Int, decades: F64, options: Options = Options {}) -> Bool {
+fn try_against_model(seed: Int, decades: F64, options: Options = Options {}) -> Bool {
   var rng = random.new(seed)
   size = 2 + rng.below(30)
   edges = random_edges(edit rng, size, decades)
@@ -111,15 +73,15 @@ fn try_random(seed: Int, decades: F64, options: Options = Options {}) -> Bool {
 }
 
 test "conductances that range over 18 powers of ten converge to the model's values" {
-  expect try_random(each(0..100), each(1.0, 9.0, 18.0))
+  expect try_against_model(each(0..100), each(1.0, 9.0, 18.0))
 }
 
 test "with wilder conductances, whatever is called converged is right" {
-  _ = try_random(each(0..100), each(40.0, 100.0, 300.0))
+  _ = try_against_model(each(0..100), each(40.0, 100.0, 300.0))
 }
 
 test "with few iterations, whatever is called converged is right" {
-  _ = try_random(each(0..100), 3.0, Options { max_iterations: each(0, 2, 12) })
+  _ = try_against_model(each(0..100), 3.0, Options { max_iterations: each(0, 2, 12) })
 }
 
 test "any floats at all get a refusal or an honest answer" (

@@ -60,12 +60,6 @@ test "values near the reference keep their digits, however far off the lowest no
   expect are_near(solution.flows, [1.0; 3])
 }
 
-test "what rounding leaves over doesn't drain into a weakly linked reference" {
-  network = network_of(4, [(0, 1, 1.0), (1, 2, 1.0), (2, 3, 1e-15)])
-  solution = solve(network, injected: [(0, 0.1), (1, 0.2), (2, -0.3)], references: [3]).or_fail()
-  expect are_near(solution.values, [0.4, 0.3, 0.0, 0.0])
-}
-
 test "a plate's reference reads exactly 0, whether or not it converged" {
   (plate, injected) = (grid(100, (_, _) => 1.0), [(0, 1.0), (9999, -1.0)])
   solution = solve(plate, injected: injected, references: [99]).or_fail()

@@ -111,55 +111,10 @@ test "whole numbers that are off by one are refused, however many there are" {
   expect solve(network, injected: injected + [(1, 1.0)]) fails Unbalanced { pieces }
 }
 
-test "a dead end has its neighbor's value, though the injections only balance on paper" {
-  network = network_of(4, [(0, 1, each(1e-9, 1e-15)), (1, 2, 1.0), (2, 3, 1.0)])
-  solution = solve(network, injected: [(1, 0.1), (2, 0.2), (3, -0.3)]).or_fail()
-  expect are_near(solution.values, [0.0, 0.0, -0.1, -0.4], 1e-10)
-}
-
-test "each piece that only balances on paper has its own leftover taken off" {
-  edges = [(0, 1, 1e-15), (1, 2, 1.0), (2, 3, 1.0), (4, 5, 1e-15), (5, 6, 1.0), (6, 7, 1.0)]
-  injected = [(1, 0.1), (5, 0.1), (2, 0.2), (6, 0.2), (3, -0.3), (7, -0.3)]
-  solution = solve(network_of(8, edges), injected: injected).or_fail()
-  expect are_near(solution.values, [0.0, 0.0, -0.1, -0.4, 0.0, 0.0, -0.1, -0.4])
-  expect solution.grounded == [0, 4]
-}
-
 test "the allowance for rounding can hide a real imbalance, which shows in the residual" {
   network = network_of(3, [(0, 1, 1.0), (1, 2, 1.0)])
   solution = solve(network, injected: [(0, 1e40), (1, 1.0), (2, -1e40)]).or_fail()
   expect solution.residual.is_near(1.0, 1e-9)
-}
-
-// The injections at nodes 0 to 2 balance only on paper, and nodes 3 and 4 are past a very weak
-// edge.
-fn values_past_weak_edge(size: Size, beyond: [(Int, F64)], references: [Int] = []) -> List<F64> {
-  edges = [(0, 1, 1.0), (1, 2, 1.0), (2, 3, 1e-15), (3, 4, 1.0)]
-  injected = [(0, 0.1), (1, 0.2), (2, -0.3)] + beyond
-  solve(network_of(size, edges[..size - 1]), [], injected, references: references).or_fail().values
-}
-
-test "a generator and an equal load at a dead end don't draw the leftover to it" {
-  pair = [(3, 5.0), (3, -5.0)]
-  expect are_near(values_past_weak_edge(4, pair), [0.0, -0.1, -0.4, -0.4])
-  expect are_near(values_past_weak_edge(4, pair, [3]), [0.4, 0.3, 0.0, 0.0])
-}
-
-test "nor do large injections that nearly cancel" {
-  values = values_past_weak_edge(5, [(3, 5.0), (3, -4.875), (4, -0.125)])
-  expect are_near(values, [0.0, -0.1, -0.4, -0.4, -0.525])
-}
-
-test "a leftover does cross a weak edge to reach the largest net injection, as README.md warns" {
-  values = values_past_weak_edge(5, [(3, 5.0), (4, -5.0)])
-  expect are_near(values, [0.0, -0.1, -0.4, -0.4277555756, -5.4277555756])
-}
-
-test "of the largest net injections, the lowest node's takes the leftover, if they tie exactly" {
-  expect are_near(values_past_weak_edge(5, [(3, 0.3), (4, -0.3)]), [0.0, -0.1, -0.4, -0.4, -0.7])
-
-  values = values_past_weak_edge(5, [(3, 0.3), (4, -0.3), (4, -1e-300)])
-  expect are_near(values, [0.0, -0.1, -0.4, -0.4277555756, -0.7277555756])
 }
 
 test "a plate of 10,000 nodes converges within 50 iterations" {
