@@ -1,6 +1,10 @@
+// Which node a piece with no fixed value is measured from, and what that choice leaves alone.
+
 import resistors { Invalid, Options, Outcome, Piece, Solution, Unbalanced, solve }
 import ./helpers/checks { are_near }
+import ./helpers/flow_problems { FlowProblem, random_flow_problem }
 import ./helpers/shapes { grid, network_of }
+import ./model { Model }
 
 fn solve_path(references: [Int], fixed: [(Int, F64)] = []) -> Outcome<Solution> {
   network = network_of(3, [(0, 1, 1.0), (1, 2, 0.5)])
@@ -80,4 +84,43 @@ test "a reference absorbs no flow, so an unbalanced piece is still refused" {
   network = network_of(2, [(0, 1, 1.0)])
   pieces = [Piece { nodes: [0, 1], net_injection: 1.0 }]
   expect solve(network, injected: [(0, 1.0)], references: [each(0, 1)]) fails Unbalanced { pieces }
+}
+
+test "with references, up to 15 powers of ten converge to the true values and flows" (seed: u32) {
+  for decades in [1.0, 9.0, 15.0] {
+    expect random_flow_problem(seed, decades).with_references(seed).try_solving()
+  }
+}
+
+test "with references, whatever is called converged has the true values and flows" (seed: u32) {
+  for (decades, given_decades) in [(40.0, 6.0), (30.0, 60.0), (610.0, 610.0)] {
+    _ = random_flow_problem(seed, decades, given_decades).with_references(seed).try_solving()
+  }
+
+  problem = random_flow_problem(seed, 6.0).with_references(seed)
+  for max_iterations in [0, 2, 6] { _ = problem.try_solving(Options { max_iterations }) }
+  for tolerance in [0.1, 1e-4, 1e-14] { expect problem.try_solving(Options { tolerance }) }
+}
+
+// Rule 10.
+test "references change no flow and no difference, and nothing at all in other pieces" (seed: u32) {
+  FlowProblem { size, edges, fixed, injected, references } =
+    random_flow_problem(seed, 15.0).with_references(seed)
+  (network, model) = (network_of(size, edges), Model(size, edges))
+  before = solve(network, fixed, injected).or_fail()
+  after = solve(network, fixed, injected, references: references).or_fail()
+  expect are_near(after.flows, before.flows, 1e-10 * before.throughput)
+
+  for lowest in 0..size {
+    piece = model.piece_of(lowest)
+    if piece[0] != lowest { continue }
+    (old_values, new_values) =
+      (piece.map(node => before.values[node]), piece.map(node => after.values[node]))
+    if before.grounded.has(lowest) and references.any(node => piece.has(node)) {
+      range = (old_values.max() else 0.0) - (old_values.min() else 0.0)
+      expect are_near(new_values.map(value => value - new_values[0]), old_values, 1e-10 * range)
+    } else {
+      expect new_values == old_values
+    }
+  }
 }
