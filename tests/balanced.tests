@@ -1,5 +1,8 @@
+// Labels' masses, and the balanced scores that come from them.
+
 import resistors { Guess, Network, Options, Scoring, fill_labels, rank_labels }
 import ./helpers/checks { converged_rankings, is_ranking }
+import ./helpers/label_problems { expect_true_order, lopsided }
 import ./helpers/shapes { grid, network_of, triples_of }
 
 fn balanced(network: Network, known: [(Int, Char)]) -> List<List<Guess<Char>>> {
@@ -22,15 +25,6 @@ test "a mass leaves out other pieces" {
   network = network_of(5, [(0, 1, 3.0), (1, 2, 2.0), (0, 3, 0.0), (3, 4, 1.0)])
   rankings = balanced(network, [(0, 'A'), (2, 'B'), (4, 'A')])
   expect is_ranking(rankings[1], [('A', 21.0 / 37.0), ('B', 16.0 / 37.0)])
-}
-
-test "equal balanced scores come in the order that they're listed" {
-  network = network_of(4, [(0, 1, 2.0), (1, 2, 1.0), (0, 3, 1.0)])
-  known: [(Int, Char); 2] = each([(0, 'A'), (2, 'B')], [(2, 'B'), (0, 'A')])
-  options = Options { tolerance: each(1e-10, 1e-24) }
-  rankings = converged_rankings(network, known, options, :balanced)
-  expect is_ranking(rankings[1], [(known[0].1, 0.5), (known[1].1, 0.5)])
-  expect is_ranking(converged_rankings(network, known)[1], [('A', 2.0 / 3.0), ('B', 1.0 / 3.0)])
 }
 
 test "balanced scores are accurate where one mass is thousands of times another" {
@@ -84,6 +78,43 @@ test "with no iterations, every request is unconverged and still has all of its 
       expect ranking == [Guess { label, confidence: 1.0 }]
     } else {
       expect ranking.map(guess => guess.label).sorted() == ['A', 'B', 'C']
+    }
+  }
+}
+
+test "with unequal masses, whatever is called converged is accurate, at any limit on iterations" {
+  problem = lopsided(each(0..6))
+  truth = problem.truth(:balanced)
+  for tolerance in [0.9, 0.2, 0.1, 0.05, 1e-3, 1e-10] {
+    expect problem.try_ranking(truth, Options { tolerance }, :balanced)
+    for max_iterations in 0..16 {
+      _ = problem.try_ranking(truth, Options { tolerance, max_iterations }, :balanced)
+    }
+  }
+}
+
+test "balanced scores are as accurate where a label gets nearly all of its mass from another region" {
+  problem = lopsided(each(0..3), 0.001)
+  tail = List.filled_by(5000, at => (68 + at, 64, 1.0))
+  network = network_of(68 + tail.size, problem.edges + tail)
+  chances = problem.truth(:plain)
+  var masses = [F64(tail.size), 0.0, 0.0]
+  for guess in chances.flat_map(guesses => guesses) { masses[guess.label] += guess.confidence }
+  truth = chances.map(guesses => {
+    total = guesses.map(guess => guess.confidence / masses[guess.label]).sum()
+    guesses.map(guess => Guess {
+      ..guess,
+      confidence: guess.confidence / masses[guess.label] / total,
+    })
+  })
+
+  for max_iterations in [0, 1, 2, 3, 4, 1000] {
+    options = Options { tolerance: 0.1, max_iterations }
+    outcome = rank_labels(network, problem.known, options, :balanced)
+    expect outcome is :converged(_) or max_iterations < 1000
+    :converged(rankings) = outcome else continue
+    for node, guesses in truth {
+      expect_true_order(rankings[node], guesses, options.tolerance)
     }
   }
 }

@@ -1,17 +1,10 @@
-import random
-import resistors { Guess, Invalid, Options, Scoring, fill_labels, rank_labels }
-import ./helpers/chances { rough_chances, true_chances }
-import ./helpers/checks { converged_rankings, is_ranking }
-import ./helpers/shapes { grid, network_of, ring_with_labels, triples_of }
+// Which labels a ranking has, and that its scores are the true ones, plain or balanced. Rule 8 is
+// checked on the way, by `converged_rankings` and `try_ranking`.
 
-test "each place goes to the label that would win among those left" {
-  network = network_of(4, [(0, 1, 320.0), (0, 2, 333.0), (0, 3, 347.0)])
-  scores: [(Char, F64); 3] = [('A', 0.32), ('B', 0.333), ('C', 0.347)]
-  (tolerance, order) = each((1e-10, [2, 1, 0]), (0.02, [1, 2, 0]), (0.03, [0, 1, 2]))
-  rankings = converged_rankings(network, [(1, 'A'), (2, 'B'), (3, 'C')], Options { tolerance })
-  expect is_ranking(rankings[0], order.map(at => scores[at]))
-  expect is_ranking(rankings[1], [('A', 1.0)])
-}
+import resistors { Guess, Invalid, Options, Scoring, fill_labels, rank_labels }
+import ./helpers/checks { converged_rankings, is_ranking }
+import ./helpers/label_problems { LabelProblem, lopsided, random_label_problem }
+import ./helpers/shapes { network_of, shifted }
 
 test "a ranking has just the labels that a walk could meet first" {
   network = network_of(5, [(0, 1, 1.0), (1, 2, 1.0), (2, 3, 1.0)])
@@ -34,85 +27,61 @@ test "a label is ranked however small its score" {
   expect is_ranking(rankings[0], [('B', 0.5), ('C', 0.5), ('A', 0.0)])
 }
 
-test "an unconverged ranking follows the same rule on the scores that it has" {
-  plate = grid(9, (_, _) => 1.0)
-  known: [(Int, Int); 4] = [(0, 0), (8, 1), (72, 2), (80, 3)]
-  options = Options { tolerance: each(1e-10, 0.05), max_iterations: each(0, 1, 2) }
-  :unconverged(rankings) = rank_labels(plate, known, options) else panic("it converged")
-
-  scores = List.filled_by(4, label => rough_chances(plate, known, label, options))
-
-  for node, ranking in rankings {
-    var left = List.filled_by(4, label => Guess { label, confidence: scores[label][node] })
-    if known.any(pair => pair.0 == node) { left.retain(guess => guess.confidence == 1.0) }
-    expect ranking.size == left.size
-    for guess in ranking {
-      expect guess == left.first_where(own => {
-        left.all(other => other.confidence - own.confidence <= options.tolerance)
-      })
-
-      left.retain(other => other != guess)
+test "converged rankings are the true ones, and up to 15 powers of ten they converge" (seed: u32) {
+  for scoring in Scoring.all {
+    for decades in [0.0, 3.0, 15.0, 40.0, 100.0] {
+      problem = random_label_problem(seed, decades)
+      truth = problem.truth(scoring)
+      expect problem.try_ranking(truth, Options {}, scoring) or decades > 15.0
+      for tolerance in [1e-13, 1e-4, 0.0213, 0.317, 0.99] {
+        _ = problem.try_ranking(truth, Options { tolerance }, scoring)
+        _ = problem.try_ranking(truth, Options { tolerance, max_iterations: seed % 6 }, scoring)
+      }
     }
   }
 }
 
-// The places whose labels are listed after one that's placed later, and is equal to them on paper.
-fn places_out_of_order(ranking: [Guess<Int>], are_equal: fn(Int, Int) -> Bool) -> List<Int> {
-  List.filled_by(ranking.size, place => place).filter(place => {
-    label = ranking[place].label
-    ranking[place..].any(later => later.label < label and are_equal(later.label, label))
-  })
-}
+// Rule 9.
+test "another piece changes no score, even if it has the same labels and doesn't converge" (
+  seed: u32,
+) {
+  (problem, other) = (lopsided(seed), random_label_problem(seed, 600.0))
+  edges = other.edges + shifted(problem.edges, 12)
+  known = other.known + problem.known.map(((node, label)) => (node + 12, label))
+  for scoring in Scoring.all {
+    alone = rank_labels(network_of(68, problem.edges), problem.known, scoring: scoring).or_fail()
+    together = rank_labels(network_of(80, edges), known, scoring: scoring).best_effort()
 
-test "where the edge of a tie is right on equal labels, only filling's choice can be out of order" {
-  (label_count, options) = (each(3, 4, 5), Options { tolerance: each(0.1, 0.25) })
-  for seed in 0..300 {
-    (network, known) = ring_with_labels(seed, 2, label_count)
-    outcome = rank_labels(network, known, options)
-    rankings = outcome.best_effort()
-    expect rankings.map(ranking => ranking.first())
-      == fill_labels(network, known, options).or_fail()
-    if rankings.any(ranking => ranking.is_empty()) { continue }
-
-    edges = triples_of(network)
-    scores = List.filled_by(label_count, label => true_chances(rankings.size, edges, known, label))
-
-    var wrong = List<Int>()
-    for node, ranking in rankings {
-      wrong.append(places_out_of_order(ranking, (a, b) => scores[a][node] == scores[b][node]))
+    // The other piece may list the labels in another order, which does decide ties.
+    for node, ranking in alone {
+      expect together[12 + node].sorted_by(guess => guess.label)
+        == ranking.sorted_by(guess => guess.label)
     }
-
-    expect wrong.all(place => place == 0) and (outcome is :converged(_)) == wrong.is_empty()
   }
 }
 
-test "labels that are equal on paper keep their order where their errors straddle such an edge" {
-  (seed, label_count, tolerance) =
-    each((1, 4, 0.02), (550, 4, 0.001), (7, 30, 0.02), (39, 30, 0.02))
-  (network, known) = ring_with_labels(seed, 200, label_count)
-  for ranking in rank_labels(network, known, Options { tolerance }).or_fail()[400..600] {
-    expect places_out_of_order(ranking, (a, b) => a == 0 and b == 1).is_empty()
-  }
+test "a score that isn't a number is ranked last, and spoils no other region" {
+  edges = [(0, 1, 1.5e308), (0, 2, 1e308), (0, 3, 1e308), (1, 4, 1.0)]
+  known: [(Int, Int); 3] = [(1, 0), (2, 1), (3, 1)]
+  outcome = rank_labels(network_of(5, edges), known, scoring: each(Scoring.all))
+  :unconverged(rankings) = outcome else panic("it converged")
+  expect rankings[0].map(guess => guess.confidence.is_nan()).is_sorted()
+  expect rankings[4] == [Guess { label: 0, confidence: 1.0 }]
 }
 
-test "a ranking is unconverged if filling picks the later of two labels that are equal on paper" {
-  // Which networks it does that in depends on the solver's errors, so this looks for them.
-  (seeds, size, label_count, tolerance) = each((2000, 2, 3, 0.25), (100, 200, 4, 0.5))
-  var found = 0
-  for seed in 0..seeds {
-    (network, known) = ring_with_labels(seed, size, label_count)
-    guesses = fill_labels(network, known, Options { tolerance }).or_fail()
-    if not guesses[2 * size..3 * size].any(guess => guess?.label == 1) { continue }
-    expect rank_labels(network, known, Options { tolerance }) is :unconverged(_)
-    found += 1
+type Node = Int where 0 <= it < 6
+type Conductance = F64 where 0.0 <= it < F64.infinity()
+
+test "whatever the floats, a ranking has its labels, and a converged one is the true one" (
+  links: List<(Node, Node, Conductance)>,
+  held: Map<Node, Node>,
+  scoring: Scoring,
+) {
+  problem = LabelProblem {
+    size: 6,
+    edges: links.map(((from, to, size)) => (Int(from), Int(to), F64(size))),
+    known: held.map((node, label) => (Int(node), Int(label))),
   }
 
-  expect found > 0
-}
-
-test "scores that are merely close don't keep a loose ranking from converging" {
-  var rng = random.new(each(0..5)), nodes = List.filled_by(900, node => node)
-  rng.shuffle(edit nodes)
-  known = List.filled_by(30, at => (nodes[at], ['A', 'B', 'C', 'D', 'E'][at % 5]))
-  _ = converged_rankings(grid(30, (_, _) => 1.0), known, Options { tolerance: each(0.1, 0.5) })
+  _ = problem.try_ranking(problem.truth(scoring), Options {}, scoring)
 }

@@ -1,27 +1,10 @@
-import random
-import resistors { Guess, Options, fill_labels, solve }
-import ./helpers/chances { cut_off_nodes, held_for, rough_chances, true_chances }
-import ./helpers/checks { is_guess }
-import ./helpers/shapes { grid, network_of, path, random_edges, ring_with_shortcut }
+// Which labels are tied for the lead, and which of those wins. equal_labels.tests has the ones that
+// are equal on paper.
 
-test "the middle of a path goes to the end that's listed first" {
-  known: [(Int, Char); 2] = each([(0, 'A'), (10, 'B')], [(10, 'B'), (0, 'A')])
-  guesses = fill_labels(path(11), known).or_fail()
-  for node in 0..5 {
-    confidence = 1.0 - F64(node) / 10.0
-    expect is_guess(guesses[node], 'A', confidence)
-      and is_guess(guesses[10 - node], 'B', confidence)
-  }
-
-  expect is_guess(guesses[5], known[0].1, 0.5)
-}
-
-test "a grid's other diagonal goes to the corner that's listed first" {
-  known: [(Int, Char); 2] = each([(0, 'A'), (24, 'B')], [(24, 'B'), (0, 'A')])
-  guesses = fill_labels(grid(5, (_, _) => 1.0), known).or_fail()
-  for node in [4, 8, 12, 16, 20] { expect is_guess(guesses[node], known[0].1, 0.5) }
-  expect is_guess(guesses[7], 'A', 27.0 / 47.0) and is_guess(guesses[17], 'B', 27.0 / 47.0)
-}
+import resistors { Guess, Options, fill_labels, rank_labels }
+import ./helpers/chances { rough_chances }
+import ./helpers/checks { converged_rankings, is_guess, is_ranking }
+import ./helpers/shapes { grid, network_of }
 
 test "a small real lead wins, unless it's within the tolerance" {
   network = network_of(3, [(0, 1, 1.0), (1, 2, 1.00000001)])
@@ -75,39 +58,6 @@ test "an unconverged answer follows the same rule on the scores that it has" {
   }
 }
 
-test "with equal conductances, ties on paper go to the label that's listed first" (seed: u32) {
-  var rng = random.new(seed), nodes = List.filled_by(12, node => node)
-  edges = random_edges(edit rng, 12, 0.0)
-  rng.shuffle(edit nodes)
-  known = nodes[..5].map(node => (node, rng.below(4)))
-  listed = Set.of(known.map(pair => pair.1)).keys()
-
-  cut_off = cut_off_nodes(12, edges, known)
-  scores = listed.map(label => true_chances(12, edges, known, label))
-
-  for tolerance in [1e-20, 1e-10, 0.02, 0.3, 0.99] {
-    guesses = fill_labels(network_of(12, edges), known, Options { tolerance }).or_fail()
-    for node, found in guesses {
-      expect (found is none) == cut_off.has(node)
-      guess = found else continue
-      chances = scores.map(values => values[node])
-      winner = listed.find(guess.label) else panic("the label is a known one")
-      likeliest = chances.find_where(own => chances.all(other => other <= own))
-        else panic("one is the highest")
-
-      // No two of these chances differ by as little as a tight tolerance. With a loose one, the
-      // errors in the two scores, of up to half of it together, may blur the edge of a tie.
-      expect chances[winner] > 0.0
-      expect if tolerance <= 1e-10 { winner == likeliest } else { winner <= likeliest }
-      expect chances[likeliest] - chances[winner] <= 1.5 * tolerance
-      expect guess.confidence.is_near(chances[winner], tolerance + F64.epsilon())
-      for chance in chances[..winner] {
-        expect chance == 0.0 or chances[likeliest] - chance > 0.5 * tolerance
-      }
-    }
-  }
-}
-
 test "a tolerance can be finer than a float" {
   network = network_of(3, [(0, 1, 1.0), (1, 2, 1.0), (1, 2, 1e-18)])
   (tolerance, label) = each((1e-18, 'A'), (1e-20, 'B'))
@@ -115,31 +65,33 @@ test "a tolerance can be finer than a float" {
   expect is_guess(guesses[1], label, 0.5)
 }
 
-// Also expects the labels to converge just when `solve` does for each one's scores.
-fn expect_mirror_ties(seed: Int, size: Size, options: Options) {
-  ring = ring_with_shortcut(seed, size)
-  for known in [[(0, 0), (1, 1)], [(1, 1), (0, 0)]] {
-    outcome = fill_labels(ring, known, options)
-    expect (outcome is :converged(_))
-      == [0, 1].all(label => solve(ring, held_for(label, known), options: options) is :converged(_))
-    :converged(guesses) = outcome else continue
-    for guess in guesses[2 + 2 * size..] { expect guess is none or guess?.label == known[0].1 }
-  }
+test "each place goes to the label that would win among those left" {
+  network = network_of(4, [(0, 1, 320.0), (0, 2, 333.0), (0, 3, 347.0)])
+  scores: [(Char, F64); 3] = [('A', 0.32), ('B', 0.333), ('C', 0.347)]
+  (tolerance, order) = each((1e-10, [2, 1, 0]), (0.02, [1, 2, 0]), (0.03, [0, 1, 2]))
+  rankings = converged_rankings(network, [(1, 'A'), (2, 'B'), (3, 'C')], Options { tolerance })
+  expect is_ranking(rankings[0], order.map(at => scores[at]))
+  expect is_ranking(rankings[1], [('A', 1.0)])
 }
 
-test "a tie on paper holds where the solver's first estimate of its error is far too low" {
-  (seed, size, tolerance) =
-    each((33379, 60, 1e-10), (37414, 60, 1e-6), (4303, 60, 0.02), (17321, 30, 0.1))
-  expect fill_labels(ring_with_shortcut(seed, size), [(0, 0), (1, 1)], Options { tolerance })
-    is :converged(_)
-  for max_iterations in 0..30 {
-    expect_mirror_ties(seed, size, Options { tolerance, max_iterations })
-  }
-}
+test "an unconverged ranking follows the same rule on the scores that it has" {
+  plate = grid(9, (_, _) => 1.0)
+  known: [(Int, Int); 4] = [(0, 0), (8, 1), (72, 2), (80, 3)]
+  options = Options { tolerance: each(1e-10, 0.05), max_iterations: each(0, 1, 2) }
+  :unconverged(rankings) = rank_labels(plate, known, options) else panic("it converged")
 
-test "a tie on paper holds at any tolerance and any limit on iterations" (seed: u32) {
-  for tolerance in [0.9, 0.02, 1e-10, 1e-20] {
-    expect_mirror_ties(seed, 20, Options { tolerance })
-    expect_mirror_ties(seed, 20, Options { tolerance, max_iterations: seed % 32 })
+  scores = List.filled_by(4, label => rough_chances(plate, known, label, options))
+
+  for node, ranking in rankings {
+    var left = List.filled_by(4, label => Guess { label, confidence: scores[label][node] })
+    if known.any(pair => pair.0 == node) { left.retain(guess => guess.confidence == 1.0) }
+    expect ranking.size == left.size
+    for guess in ranking {
+      expect guess == left.first_where(own => {
+        left.all(other => other.confidence - own.confidence <= options.tolerance)
+      })
+
+      left.retain(other => other != guess)
+    }
   }
 }

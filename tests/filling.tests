@@ -1,3 +1,5 @@
+// Which nodes plain filling labels, and that its scores are the true ones.
+
 import random
 import resistors { Invalid, Network, Options, fill_labels }
 import ./helpers/chances { cut_off_nodes, true_chances }
