@@ -3,7 +3,7 @@
 import resistors { Guess, Network, Options, Scoring, fill_labels, rank_labels }
 import ./helpers/checks { converged_rankings, is_ranking }
 import ./helpers/label_problems { expect_true_order, lopsided }
-import ./helpers/shapes { grid, network_of, triples_of }
+import ./helpers/shapes { grid, network_of, path, triples_of }
 
 fn balanced(network: Network, known: [(Int, Char)]) -> List<List<Guess<Char>>> {
   converged_rankings(network, known, scoring: :balanced)
@@ -117,4 +117,15 @@ test "balanced scores are as accurate where a label gets nearly all of its mass 
       expect_true_order(rankings[node], guesses, options.tolerance)
     }
   }
+}
+
+test "a mass can come from two regions" {
+  known: [(Int, Char); 3] = each([(0, 'A'), (2, 'B'), (4, 'C')], [(2, 'B'), (0, 'A'), (4, 'C')])
+  rankings = balanced(path(5), known)
+  expect is_ranking(rankings[1], [('A', 4.0 / 7.0), ('B', 3.0 / 7.0)])
+  expect is_ranking(rankings[3], [('C', 4.0 / 7.0), ('B', 3.0 / 7.0)])
+
+  plain = converged_rankings(path(5), known)
+  expect is_ranking(plain[1], [(known[0].1, 0.5), (known[1].1, 0.5)])
+  expect is_ranking(plain[3], [('B', 0.5), ('C', 0.5)])
 }

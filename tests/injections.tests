@@ -33,3 +33,9 @@ test "injections that cancel at one node change nothing, however large they are"
   rng.shuffle(edit problem.injected)
   expect problem.try_solving()
 }
+
+test "an injection at a fixed node is absorbed there, and isn't part of the throughput" {
+  solution = solve(network_of(2, [(0, 1, 2.0)]), [(0, 5.0), (1, 1.0)], [(0, 7.0)]).or_fail()
+  expect solution.values == [5.0, 1.0] and solution.flows == [8.0] and solution.grounded.is_empty()
+  expect solution.residual == 0.0 and solution.throughput == 0.0 and solution.iterations == 0
+}

@@ -1,6 +1,7 @@
-// How many iterations `solve` takes, and how it keeps to the limit on them.
+// How many iterations a call takes, and how it keeps to the limit on them.
 
-import resistors { Options, Unconverged, solve }
+import resistors { Options, Unconverged, resistance, solve }
+import ./helpers/checks { are_near, converged_rankings, is_ranking }
 import ./helpers/shapes { grid, network_of, shifted, triples_of }
 
 test "a long ladder is solved by simplifying alone" {
@@ -38,4 +39,22 @@ test "the limit on iterations is for each region, over all its rounds, and they'
   both = solve(network_of(128, two_plates), fixed, options: options).best_effort()
   expect 0 < one.iterations <= options.max_iterations and both.iterations == 2 * one.iterations
   expect both.values == one.values + one.values
+}
+
+test "with a limit of 0, every call converges if simplifying is enough" {
+  network = network_of(4, [(0, 1, 1.0), (1, 2, 2.0), (2, 3, 2.0)])
+  options = Options { max_iterations: 0 }
+  solution = solve(network, [(0, 8.0), (3, 0.0)], options: options).or_fail()
+  expect are_near(solution.values, [8.0, 4.0, 2.0, 0.0]) and are_near(solution.flows, [4.0; 3])
+  expect solution.iterations == 0
+  expect resistance(network, 0, 3, options).or_fail().is_near(2.0, 1e-9)
+
+  known: [(Int, Char); 2] = [(0, 'A'), (3, 'B')]
+  plain = converged_rankings(network, known, options)
+  expect is_ranking(plain[1], [('A', 0.5), ('B', 0.5)])
+  expect is_ranking(plain[2], [('B', 0.75), ('A', 0.25)])
+
+  balanced = converged_rankings(network, known, options, :balanced)
+  expect is_ranking(balanced[1], [('A', 0.5625), ('B', 0.4375)])
+  expect is_ranking(balanced[2], [('B', 0.7), ('A', 0.3)])
 }

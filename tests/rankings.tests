@@ -4,7 +4,7 @@
 import resistors { Guess, Invalid, Options, Scoring, fill_labels, rank_labels }
 import ./helpers/checks { converged_rankings, is_ranking }
 import ./helpers/label_problems { LabelProblem, lopsided, random_label_problem }
-import ./helpers/shapes { network_of, shifted }
+import ./helpers/shapes { network_of, path, shifted }
 
 test "a ranking has just the labels that a walk could meet first" {
   network = network_of(5, [(0, 1, 1.0), (1, 2, 1.0), (2, 3, 1.0)])
@@ -84,4 +84,21 @@ test "whatever the floats, a ranking has its labels, and a converged one is the 
   }
 
   _ = problem.try_ranking(problem.truth(scoring), Options {}, scoring)
+}
+
+test "a tolerance finer than a float is met to the nearest float" {
+  network = network_of(3, [(0, 1, 1.0), (1, 2, 2.0)])
+  expect converged_rankings(network, [(0, 'A'), (2, 'B')], Options { tolerance: 1e-20 })[1] == [
+    Guess { label: 'B', confidence: 0.6666666666666666 },
+    Guess { label: 'A', confidence: 0.3333333333333333 },
+  ]
+}
+
+test "no node may be known, or every node" {
+  scoring = each(Scoring.all)
+  expect converged_rankings(path(3), [], scoring: scoring) == [[], [], []]
+
+  known: [(Int, Char); 3] = [(0, 'A'), (1, 'A'), (2, 'B')]
+  rankings = converged_rankings(path(3), known, scoring: scoring)
+  for (node, label) in known { expect rankings[node] == [Guess { label, confidence: 1.0 }] }
 }

@@ -1,6 +1,7 @@
-// Rule 4: which pieces are refused. conditions.tests has the edges of the allowance for rounding.
+// Rule 4: which pieces are refused, and how invalid input is. conditions.tests has the edges of the
+// allowance for rounding.
 
-import resistors { Piece, Unbalanced, solve }
+import resistors { Invalid, Piece, Unbalanced, solve }
 import ./helpers/checks { are_near, expect_honest, expect_ohms_law }
 import ./helpers/shapes { network_of, path }
 import ./model { Model }
@@ -67,4 +68,27 @@ test "a small network is solved or refused as the model says" (
     solution.values,
     model.values(Map.of_pairs(fixed + grounded.map(node => (node, 0.0))), injected),
   )
+}
+
+fn why_invalid(fixed: [(Int, F64)], injected: [(Int, F64)], references: [Int]) -> Text {
+  _ = solve(path(3), fixed, injected, references: references) catch Invalid(reason) {
+    return "{reason}"
+  }
+
+  panic("it wasn't refused")
+}
+
+test "a refusal names a bad fixed value first, then an injection, and then a reference" {
+  injected = [(1, F64.infinity())]
+  expect why_invalid([(0, 1.0), (0, 2.0)], injected, [7])
+    == "node 0 is given two different values or labels"
+  expect why_invalid([(0, 1.0)], injected, [7])
+    == "the value or flow that's given for node 1 isn't finite"
+  expect why_invalid([(0, 1.0)], [], [7]) == "the network has no node 7"
+}
+
+test "a refusal names the edge whose conductance is negative" {
+  refusal = Invalid.bad_conductance(1)
+  expect network_of(3, [(0, 1, 1.0), (1, 2, -1.0)]) fails refusal
+  expect "{refusal}" == "the conductance of edge 1 is negative or isn't finite"
 }

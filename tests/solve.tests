@@ -2,7 +2,7 @@
 
 import resistors { solve }
 import ./helpers/checks { are_near }
-import ./helpers/shapes { grid, network_of }
+import ./helpers/shapes { grid, network_of, path }
 
 test "a voltage divider" {
   network = network_of(3, [(0, 1, 1.0), (2, 1, 0.5)])
@@ -47,4 +47,11 @@ test "heat falls evenly across a plate, even far from 0" {
   } else {
     0.0
   }))
+}
+
+test "flow that's injected between two fixed nodes drains to both" {
+  solution = solve(path(5), [(0, 0.0), (4, 0.0), (2, 1.0)], [(3, 4.0)]).or_fail()
+  expect are_near(solution.values, [0.0, 0.5, 1.0, 2.5, 0.0])
+  expect are_near(solution.flows, [-0.5, -0.5, -1.5, 2.5])
+    and solution.throughput.is_near(4.5, 1e-9)
 }
