@@ -13,7 +13,8 @@ part labels, rankings, proofs/resistors
 
 import ./audit
 import ./balance { Masses }
-import ./conditions
+import ./conditions { Conditions }
+import ./grounding { Grounding }
 import ./lead { Lead }
 import ./network
 import ./outcome
@@ -25,15 +26,12 @@ import ./solver/wide { Wide }
 pub type Network = network.Network
 pub type Edge = network.Edge
 pub type Invalid = network.Invalid
-pub type Piece = conditions.Piece
-pub type Unbalanced = conditions.Unbalanced
+pub type Piece = grounding.Piece
+pub type Unbalanced = grounding.Unbalanced
 pub type Outcome<T: Owned> = outcome.Outcome<T>
 pub type Unconverged = outcome.Unconverged
 pub type Options = region.Options
 pub type Tolerance = region.Tolerance
-
-type Conditions = conditions.Conditions
-type Grounding = conditions.Grounding
 
 pub data Solution {
   // One for each node.
@@ -128,7 +126,7 @@ pub fn solve(
   // Each piece that has no fixed value has its first reference, or else its lowest node, put at 0
   // and listed as grounded.
   claim if succeeds and result is :converged(found) | :unconverged(found) {
-    conditions.are_grounds(found.grounded, network, fixed, references)
+    grounding.are_grounds(found.grounded, network, fixed, references)
       and every node in found.grounded { found.values[node] == 0.0 }
   }
 
@@ -148,26 +146,26 @@ pub fn solve(
   claim if fails Unbalanced(refusal) {
     refusal.pieces.size > 0 and every piece in refusal.pieces {
       network.is_piece(piece.nodes)
-        and conditions.is_unbalanced(piece.nodes, fixed, injected)
-        and conditions.has_true_net(piece, injected)
+        and grounding.is_unbalanced(piece.nodes, fixed, injected)
+        and grounding.has_true_net(piece, injected)
     }
   }
 
   // The pieces and their nodes are in order, and no node is in two of them.
   claim if fails Unbalanced(refusal) {
-    conditions.are_in_order(refusal.pieces) and conditions.are_apart(refusal.pieces)
+    grounding.are_in_order(refusal.pieces) and grounding.are_apart(refusal.pieces)
   }
 
   // Any node that isn't listed is in a piece that has a steady state.
   claim fails Invalid(_) or every node in 0..network.node_count() {
     (fails Unbalanced(refusal) and any piece in refusal.pieces { piece.nodes.has(node) })
-      or conditions.is_in_sound_piece(network, node, fixed, injected)
+      or grounding.is_in_sound_piece(network, node, fixed, injected)
   }
 
-  proof conditions.first_reference_is_ground(network, fixed, references)
+  proof grounding.first_reference_is_ground(network, fixed, references)
   given = Conditions(network, fixed, injected, references)
-  grounding = given.grounding(network)
-  settled = settle(network, given, grounding, options)
+  grounds = Grounding(network, given)
+  settled = settle(network, given, grounds, options)
 
   values = List.filled_by(
     network.node_count(),
@@ -189,7 +187,7 @@ pub fn solve(
     flows,
     residual,
     throughput,
-    grounded: grounding.nodes,
+    grounded: grounds.nodes,
     iterations: settled.iterations,
   }
 
@@ -220,7 +218,7 @@ pub fn resistance(
     result is :converged(ohms) | :unconverged(ohms) and ohms == 0.0
   }
 
-  proof conditions.one_source_and_sink(from, to)
+  proof grounding.one_source_and_sink(from, to)
   solved = solve(network, [(to, 0.0)], [(from, 1.0)], options) catch Unbalanced(refusal) {
     // The piece that's refused has one of the two nodes and not the other, so no route joins them.
     prove refusal.pieces[0].nodes.has(from) and not refusal.pieces[0].nodes.has(to)
@@ -237,30 +235,30 @@ pub fn resistance(
 type Settled { values: List<Wide>, iterations: Size, is_converged: Bool }
 
 // Settles every region, and returns the values of all the network's nodes.
-fn settle(network: Network, given: Conditions, grounding: Grounding, options: Options) -> Settled {
+fn settle(network: Network, given: Conditions, grounds: Grounding, options: Options) -> Settled {
   require given.fixed.size == network.node_count(), given.injected.size == network.node_count()
-  proved require every node in grounding.nodes {
+  proved require every node in grounds.nodes {
     conditions.is_floating(network, node, given.fixed_pairs)
   }
 
-  proved require every (node, _) in grounding.corrections {
-    conditions.is_floating(network, node, given.fixed_pairs)
+  proved require every taker in grounds.takers {
+    conditions.is_floating(network, taker.node, given.fixed_pairs)
   }
 
-  claim keeps_held(result.values, given, grounding.nodes)
+  claim keeps_held(result.values, given, grounds.nodes)
   claim every node, value in result.values { is_confined(value.rounded, network, node, given) }
 
   var is_held = given.fixed.map(value => value is not none)
-  for node in grounding.nodes { is_held[node] = true }
+  for node in grounds.nodes { is_held[node] = true }
   prove every node, value in given.fixed {
-    is_held[node] == (value is not none or grounding.nodes.has(node))
+    is_held[node] == (value is not none or grounds.nodes.has(node))
   }
 
   var net_injected = given.injected.map(flows => Wide.sum(flows))
-  for (node, flow) in grounding.corrections {
+  for taker in grounds.takers {
     invariant every other, net in net_injected { is_accounted_for(net, network, other, given) }
 
-    net_injected[node] = flow
+    net_injected[taker.node] = taker.net_injection
   }
 
   var values = given.fixed.map(value => Wide(value else 0.0))
@@ -269,7 +267,7 @@ fn settle(network: Network, given: Conditions, grounding: Grounding, options: Op
   spec all = regions
   for turn, found in take regions {
     // A region writes only its own nodes, and none of those is held.
-    invariant keeps_held(values, given, grounding.nodes)
+    invariant keeps_held(values, given, grounds.nodes)
     invariant every done in all[..turn] {
       every node in done.nodes { is_confined(values[node].rounded, network, node, given) }
     }

@@ -1,4 +1,4 @@
-// Rule 4: which pieces are refused, and how invalid input is. conditions.tests has the edges of the
+// Rule 4: which pieces are refused, and how invalid input is. allowance.tests has the edges of the
 // allowance for rounding.
 
 import resistors { Invalid, Piece, Unbalanced, solve }

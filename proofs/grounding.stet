@@ -1,6 +1,6 @@
 // Lemmas about which pieces are refused or grounded, and in what order.
 
-part of conditions
+part of grounding
 
 proof fn sorted_piece(network: Network, found: [Int], nodes: [Int]) {
   require network.is_piece(found), every node in found { found[0] <= node }
