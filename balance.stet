@@ -67,7 +67,7 @@ pub fn Masses.score(edit self, take free: Region, known: [Int?], options: Option
 // About the least that a label's true chances in a region could add up to.
 fn least_sum(column: Settled) -> F64 {
   sum = math.sum_of(column.values, chance => chance.rounded)
-  max(sum - column.progress.error * F64(column.values.size), 0.0)
+  max(sum - column.verdict.worst_error * F64(column.values.size), 0.0)
 }
 
 // The mass of each of a region's labels.
@@ -76,10 +76,9 @@ pub fn Masses.in_region(self, scored: Scores) -> List<Mass> {
 }
 
 fn Mass.with_chances(self, column: Settled) -> Mass {
-  error = if column.progress.is_converged { column.progress.error } else { F64.infinity() }
   Mass {
     total: @total.plus(sum_of_chances(column.values)),
-    error: @error + error * F64(column.values.size),
+    error: @error + column.verdict.worst_error * F64(column.values.size),
   }
 }
 
@@ -100,7 +99,7 @@ pub fn row(scored: Scores, masses: [Mass], position: Int, tolerance: Tolerance) 
 
   var from_chances = 0.0, from_masses = 0.0
   for at, mass in masses {
-    from_chances += scored.columns[at].progress.error / mass.total.rounded
+    from_chances += scored.columns[at].verdict.worst_error / mass.total.rounded
     from_masses = max(from_masses, mass.error / mass.total.rounded)
   }
 

@@ -152,7 +152,7 @@ fn guess_in(
 
     held = border.map(rank => if rank == label { 1.0 } else { 0.0 })
     settled = free.settle(held, nothing, options)
-    is_converged = is_converged and settled.progress.is_converged
+    is_converged = is_converged and settled.verdict.is_converged
     for at in 0..free.nodes.size {
       invariant leads.size == if turn == labels.size - 1 { at } else { free.nodes.size }
       invariant every other, lead in leads {

@@ -278,8 +278,8 @@ fn settle(network: Network, given: Conditions, grounds: Grounding, options: Opti
     settled = free.settle(held, injected, options)
     proof region_is_confined(network, given, free, held, injected, settled.values)
     for at, node in free.nodes { values[node] = settled.values[at] }
-    iterations += settled.progress.iterations
-    is_converged = is_converged and settled.progress.is_converged
+    iterations += settled.iterations
+    is_converged = is_converged and settled.verdict.is_converged
   }
 
   Settled { values, iterations, is_converged }

@@ -42,8 +42,8 @@ pub fn Scores.sharpen(edit self, free: Region, known: [Int?], options: Options, 
 pub fn Scores.row(self, position: Int) -> Row {
   var error = 0.0, is_converged = true
   for column in @columns {
-    error = max(error, column.progress.error)
-    is_converged = is_converged and column.progress.is_converged
+    error = max(error, column.verdict.worst_error)
+    is_converged = is_converged and column.verdict.is_converged
   }
 
   Row {

@@ -1,8 +1,8 @@
 // Held nodes cut a network into regions of free nodes that don't affect each other. Each is solved
 // by itself, so that a region with tiny flows is as accurate as one with huge ones.
 
-import math
 import ../network { Edge, Network, touches }
+import ./convergence { Tally, Verdict }
 import ./system { Error, Headway, System }
 import ./wide { Wide }
 
@@ -105,16 +105,7 @@ spec fn has_free_neighbors(network: Network, node: Int, is_held: [Bool]) -> Bool
 }
 
 // `values` has one for each of the region's free nodes.
-pub data Settled { values: List<Wide>, progress: Progress }
-
-pub data Progress {
-  iterations: Size,
-  is_converged: Bool,
-  // The values' estimated error, as a fraction of the most that's allowed.
-  error_share: F64,
-  // If they converged, an estimate of the most that one is off by, with what rounding could hide.
-  error: F64,
-}
+pub data Settled { values: List<Wide>, iterations: Size, verdict: Verdict }
 
 // A round usually gains 13 digits, but near the limit of a Wide's precision, it can lose some that
 // later ones win back. A region is given up after this many in a row that bring it no closer.
@@ -133,18 +124,17 @@ pub fn Region.settle(edit self, held: [F64], injected: [Wide], options: Options)
   guess = held[@strongest_tie()]
   var values = List.filled(@nodes.size, Wide(guess))
   if is_passive and held.all(value => value == guess) {
-    exact = Progress { iterations: 0, is_converged: true, error_share: 0.0, error: 0.0 }
-    return Settled { values, progress: exact }
+    return Settled { values, iterations: 0, verdict: convergence.exact }
   }
 
   if @system is none { @system = @grounded() }
   system = @system else panic("the system was just built")
 
   for value in held { values.push(Wide(value)) }
-  progress = @refine(system, edit values, injected, options, 1.0)
+  (verdict, iterations) = @refine(system, edit values, injected, options, 1.0)
   values.truncate(@nodes.size)
   if is_passive { confine(edit values, held) }
-  Settled { values, progress }
+  Settled { values, iterations, verdict }
 }
 
 // With nothing injected, the true values lie between the held ones. So moving a stray value to the
@@ -176,8 +166,8 @@ pub fn Region.sharpen(
   options: Options,
   sharpness: F64,
 ) {
-  before = settled.progress
-  if not (before.is_converged and before.error_share * sharpness > 1.0) { return }
+  before = settled.verdict
+  if not (before.is_converged and before.share_of_goal() * sharpness > 1.0) { return }
   system = @system else panic("values that have an error came from the system")
 
   var values = List<Wide>()
@@ -185,18 +175,21 @@ pub fn Region.sharpen(
   values.extend(settled.values)
   for value in held { values.push(Wide(value)) }
 
-  max_iterations = min(options.max_iterations, 2 * options.max_iterations - before.iterations)
-  after = @refine(system, edit values, injected, Options { ..options, max_iterations }, sharpness)
-  if after.is_converged and after.error_share < before.error_share {
+  max_iterations = min(options.max_iterations, 2 * options.max_iterations - settled.iterations)
+  (after, iterations) =
+    @refine(system, edit values, injected, Options { ..options, max_iterations }, sharpness)
+  if after.is_converged and after.share_of_goal() < before.share_of_goal() {
     values.truncate(@nodes.size)
-    settled = Settled { values, progress: after }
+    (settled.values, settled.verdict) = (values, after)
   }
 
-  settled.progress.iterations = before.iterations + after.iterations
+  settled.iterations += iterations
 }
 
-// Each round measures the imbalances in Wide numbers, and solves for a correction in plain floats.
-// `values` has the free nodes' and then the border's.
+// Corrects the values in rounds, until they've converged with an estimated error that's `sharpness`
+// times smaller than that takes, or it has to give up. Each round tallies the imbalances in Wide
+// numbers, and solves for a correction in plain floats. `values` has the free nodes' and then the
+// border's. Also returns the number of iterations.
 fn Region.refine(
   self,
   system: System,
@@ -204,50 +197,32 @@ fn Region.refine(
   injected: [Wide],
   options: Options,
   sharpness: F64,
-) -> Progress {
-  var iterations: Size = 0, is_converged = false, error_share = F64.infinity()
-  var whole_error = F64.infinity(), headway = Headway()
+) -> (Verdict, Size) {
+  var iterations: Size = 0, headway = Headway()
   loop {
-    balance = @balance(values, injected)
-    error = Error.of(balance.imbalances, system.estimate(balance.imbalances))
+    tally = Tally(@edges, values, injected)
+    verdict = Verdict(values, tally, system, options.tolerance)
+    aim = Error { ..verdict.goal, value: verdict.goal.value / sharpness }
+    if verdict.is_converged and verdict.estimate.is_within(aim) { return (verdict, iterations) }
 
-    // A quarter leaves room for a grounded node, which collects the imbalances of the regions
-    // around it.
-    allowed = Error { flow: balance.throughput, value: max(spread(values), error.value) }.times(
-      options.tolerance / 4.0
-    )
-    goal = Error { ..allowed, value: estimate_goal(allowed.value) }
+    headway.record(verdict.estimate, aim)
+    is_stuck = not verdict.is_finite() or headway.idle_steps == max_idle_rounds
+    if is_stuck or is_spent(iterations, options) { return (verdict, iterations) }
 
-    is_finite = error.is_finite() and goal.is_finite()
-    doubt = if is_finite and error.is_within(goal) { balance.doubt(system) } else { F64.infinity() }
-    is_converged = is_finite and doubt <= allowed.value
-    if not is_finite { break }
-
-    error_share = error.value / goal.value
-    whole_error = error.value + doubt
-    aim = Error { ..goal, value: goal.value / sharpness }
-    is_spent = iterations > 0 and iterations == options.max_iterations
-    if (is_converged and error.is_within(aim)) or is_spent { break }
-
-    headway.record(error, aim)
-    if headway.idle_steps == max_idle_rounds { break }
-
-    correction =
-      system.solve(balance.imbalances, aim.times(0.5), options.max_iterations - iterations)
+    correction = system.solve(tally.imbalances, aim.times(0.5), options.max_iterations - iterations)
     for node in 0..@nodes.size {
       values[node] = values[node].plus(Wide(correction.values[node]))
     }
 
     iterations += correction.iterations
   }
-
-  Progress { iterations, is_converged, error_share, error: whole_error }
 }
 
-// The values' error is only estimated, by the rough elimination, and on a long strip that can be
-// several times too low. So the estimate has to be far below the error that's allowed, which also
-// keeps two scores that are equal on paper tied. Rounding alone adds a few of the smallest floats.
-fn estimate_goal(allowed: F64) -> F64 { min(allowed, max(allowed / 16.0, 2e-323)) }
+// A limit of 0 is never spent. Series and parallel links are solved by rounds that take no
+// iterations, so those still have to run. They end once they stop gaining.
+fn is_spent(iterations: Size, options: Options) -> Bool {
+  iterations > 0 and iterations == options.max_iterations
+}
 
 // The position in `border` of the edge out of the region that has the most conductance.
 fn Region.strongest_tie(self) -> Int {
@@ -266,53 +241,4 @@ fn Region.strongest_tie(self) -> Int {
 fn Region.grounded(self) -> System {
   ground = @nodes.size
   System(ground, @edges.map(edge => Edge { ..edge, to: min(edge.to, ground) }))
-}
-
-fn spread(values: [Wide]) -> F64 {
-  var low = F64.infinity(), high = -F64.infinity()
-  for value in values {
-    offset = value.minus(values[0]).rounded
-    (low, high) = (min(low, offset), max(high, offset))
-  }
-
-  high - low
-}
-
-// The lists have an item for each free node, and then one for the ground.
-type Balance {
-  // The net flow into each node.
-  imbalances: List<F64>,
-  // The sum of the sizes of the flows at each node.
-  traffic: List<F64>,
-  // The flow that enters the region, and so also leaves it.
-  throughput: F64,
-}
-
-fn Region.balance(self, values: [Wide], injected: [Wide]) -> Balance {
-  ground = @nodes.size
-  var sums = injected + [Wide(0.0)]
-  var traffic = sums.map(flow => flow.rounded.abs())
-  injected_traffic = math.sum(traffic)
-  for edge in @edges {
-    flow = values[edge.from].minus(values[edge.to]).times(edge.conductance)
-    to = min(edge.to, ground)
-    sums[edge.from] = sums[edge.from].minus(flow)
-    sums[to] = sums[to].plus(flow)
-    traffic[edge.from] += flow.rounded.abs()
-    traffic[to] += flow.rounded.abs()
-  }
-
-  throughput = (injected_traffic + traffic[ground]) / 2.0
-  Balance { imbalances: sums.map(sum => sum.rounded), traffic, throughput }
-}
-
-// Estimates the largest error in a value that rounding or underflow could be hiding. That matters
-// only for nodes whose every route to the border is extremely weak.
-fn Balance.doubt(self, system: System) -> F64 {
-  epsilon = F64.epsilon()
-  hidden = List.filled_by(@imbalances.size, node => {
-    epsilon * (@imbalances[node].abs() + epsilon * @traffic[node] + F64.smallest_normal())
-  })
-
-  Error.of(hidden, system.estimate(hidden)).value
 }

@@ -27,13 +27,13 @@ test "a region where nothing flows is exact, and takes no work" {
 
 test "a drop too small for a float is still found" {
   settled = settle_path([1.0, 1e18, 2.0], [1.0, 0.0])
-  expect settled.progress.is_converged
+  expect settled.verdict.is_converged
   expect settled.values[0].minus(settled.values[1]).times(1e18).rounded.is_near(2.0 / 3.0, 1e-10)
 }
 
 test "flows that overflow or underflow don't count as converged" {
   size = each(1e200, 1e-200)
-  expect not settle_path([size; 3], [size, 0.0]).progress.is_converged
+  expect not settle_path([size; 3], [size, 0.0]).verdict.is_converged
 }
 
 // Each node of a ring is linked to two that come after it. Nodes 0 and 1 are held.
@@ -57,11 +57,11 @@ test "sharpening cuts the error, and however often it's done, takes the limit at
   var settled = free.settle(held, nothing, options)
   for sharpness in [1e3, 1e8, 1e14, 1e20] {
     free.sharpen(edit settled, held, nothing, options, sharpness)
-    progress = settled.progress
-    expect progress.is_converged and progress.iterations <= 2 * options.max_iterations
-    expect progress.error * sharpness <= 0.01 or progress.iterations == 2 * options.max_iterations
+    error = settled.verdict.worst_error
+    expect settled.verdict.is_converged and settled.iterations <= 2 * options.max_iterations
+    expect error * sharpness <= 0.01 or settled.iterations == 2 * options.max_iterations
     for at, value in settled.values {
-      expect value.minus(truth.values[at]).rounded.abs() <= 4.0 * progress.error
+      expect value.minus(truth.values[at]).rounded.abs() <= 4.0 * error
     }
   }
 }
