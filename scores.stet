@@ -32,9 +32,8 @@ pub fn Scores.new(edit free: Region, known: [Int?], options: Options) -> Scores 
 pub fn Scores.sharpen(edit self, free: Region, known: [Int?], options: Options, sharpness: [F64]) {
   claim @nodes == old @nodes and @labels == old @labels
 
-  nothing = List.filled(free.nodes.size, Wide(0.0))
   for at, label in @labels {
-    free.sharpen(edit @columns[at], held_for(label, free, known), nothing, options, sharpness[at])
+    free.sharpen(edit @columns[at], held_for(label, free, known), options, sharpness[at])
   }
 }
 

@@ -155,17 +155,10 @@ pub spec fn is_among(value: F64, held: [F64]) -> Bool {
     or ((any low in held { low <= value }) and any high in held { value <= high })
 }
 
-// Takes what `settle` returned for the same arguments. If that converged, it tries to get the
-// errors `sharpness` times smaller than converging takes, which never changes whether they count as
-// converged. However often it's called, the iterations come to at most twice the limit.
-pub fn Region.sharpen(
-  self,
-  edit settled: Settled,
-  held: [F64],
-  injected: [Wide],
-  options: Options,
-  sharpness: F64,
-) {
+// Takes what `settle` returned for these held values and options, with nothing injected. If that
+// converged, it tries to get the errors `sharpness` times smaller than converging takes, which
+// never changes whether they count as converged. It gets the limit on iterations afresh.
+pub fn Region.sharpen(self, edit settled: Settled, held: [F64], options: Options, sharpness: F64) {
   before = settled.verdict
   if not (before.is_converged and before.share_of_goal() * sharpness > 1.0) { return }
   system = @system else panic("values that have an error came from the system")
@@ -175,9 +168,8 @@ pub fn Region.sharpen(
   values.extend(settled.values)
   for value in held { values.push(Wide(value)) }
 
-  max_iterations = min(options.max_iterations, 2 * options.max_iterations - settled.iterations)
-  (after, iterations) =
-    @refine(system, edit values, injected, Options { ..options, max_iterations }, sharpness)
+  nothing = List.filled(@nodes.size, Wide(0.0))
+  (after, iterations) = @refine(system, edit values, nothing, options, sharpness)
   if after.is_converged and after.share_of_goal() < before.share_of_goal() {
     values.truncate(@nodes.size)
     (settled.values, settled.verdict) = (values, after)

@@ -47,21 +47,22 @@ fn tangled_region() -> Region {
   regions_of(Network(40, edges), List.filled_by(40, node => node < 2))[0]
 }
 
-test "sharpening cuts the error, and however often it's done, takes the limit at most once more" {
+test "sharpening cuts the error, and takes the limit on iterations at most once more" {
   var free = tangled_region()
   held = free.border.map(node => F64(node))
   nothing = List.filled(free.nodes.size, Wide(0.0))
   truth = free.settle(held, nothing, Options { tolerance: 1e-28 })
 
   options = Options { tolerance: 0.01, max_iterations: each(8, 12, 1000) }
+  sharpness = each(1e3, 1e8, 1e14, 1e20)
   var settled = free.settle(held, nothing, options)
-  for sharpness in [1e3, 1e8, 1e14, 1e20] {
-    free.sharpen(edit settled, held, nothing, options, sharpness)
-    error = settled.verdict.worst_error
-    expect settled.verdict.is_converged and settled.iterations <= 2 * options.max_iterations
-    expect error * sharpness <= 0.01 or settled.iterations == 2 * options.max_iterations
-    for at, value in settled.values {
-      expect value.minus(truth.values[at]).rounded.abs() <= 4.0 * error
-    }
+  limit = settled.iterations + options.max_iterations
+  free.sharpen(edit settled, held, options, sharpness)
+
+  error = settled.verdict.worst_error
+  expect settled.verdict.is_converged and settled.iterations <= limit <= 2 * options.max_iterations
+  expect error * sharpness <= 0.01 or settled.iterations == limit
+  for at, value in settled.values {
+    expect value.minus(truth.values[at]).rounded.abs() <= 4.0 * error
   }
 }
