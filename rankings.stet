@@ -34,8 +34,8 @@ pub fn rank_labels<Label: Key + Copy + Owned>(
 
   claim if succeeds and result is :converged(found) { are_in_range(found) }
 
-  (known_ranks, labels) = rank_known(network, known)
-  (ranked, is_converged) = order_ranks(network, known_ranks, options, scoring, all_places)
+  (by_node, labels) = number_labels(network, known)
+  (ranked, is_converged) = rank_numbered(network, by_node, options, scoring, all_places)
   rankings = ranked.map(found => found.map(guess => Guess {
     label: labels[guess.label],
     confidence: guess.confidence,
@@ -49,7 +49,7 @@ type Places = Int where it > 0
 const all_places = Int.max_value()
 
 // Gives each node at most this many places. Also returns whether every ranking converged.
-fn order_ranks(
+fn rank_numbered(
   network: Network,
   known: [Int?],
   options: Options,
@@ -62,7 +62,7 @@ fn order_ranks(
   claim every node, guesses in result.0 { guesses.size > 0 or is_cut_off(node, network, known) }
   claim if result.1 { are_in_range(result.0) }
 
-  regions = region.regions_of(network, known.map(rank => rank is not none))
+  regions = region.regions_of(network, known.map(number => number is not none))
   spec all = regions
   var ranked = List<Ranked>()
   match scoring {
@@ -160,7 +160,7 @@ fn rank_plainly(
     is_converged = is_converged and row.is_converged
     if order != :clear {
       // The first place has to be the one that filling gives, which is by the rule alone.
-      winner = Ranking(row.scores, options.tolerance).winner()
+      winner = Tournament(row.scores, options.tolerance).winner()
       doubtful.push((at, guess_of(winner, row, scored.labels)))
     }
   }
@@ -186,7 +186,7 @@ fn rank_balanced(take scored: Scores, masses: Masses, options: Options, places: 
   var rankings = List<List<Guess<Int>>>(), is_converged = true
   own_masses = masses.in_region(scored)
   for at in 0..scored.nodes.size {
-    row = balance.row(scored, own_masses, at, options.tolerance)
+    row = balanced_row(scored, own_masses, at, options.tolerance)
     (guesses, order) = rank_row(row, scored.labels, options.tolerance, places)
     rankings.push(guesses)
     is_converged = is_converged and row.is_converged and order != :unsafe
@@ -201,8 +201,8 @@ fn unopposed(take scored: Scores) -> Ranked {
   Ranked { nodes: scored.nodes, labels: scored.labels, rankings, is_converged: true }
 }
 
-fn only_label(rank: Int?) -> List<Guess<Int>> {
-  if rank is some(label) { [Guess { label, confidence: 1.0 }] } else { [] }
+fn only_label(number: Int?) -> List<Guess<Int>> {
+  if number is some(label) { [Guess { label, confidence: 1.0 }] } else { [] }
 }
 
 // The rule for ties may put a label ahead of an earlier one that could be equal to it on paper. If
@@ -223,7 +223,7 @@ fn rank_row(
 
   count = min(places, labels.size)
   blur = min(row.blur, tolerance / 2.0)
-  var left = Ranking(row.scores, tolerance), guesses = List<Guess<Int>>()
+  var left = Tournament(row.scores, tolerance), guesses = List<Guess<Int>>()
   var is_clear = true, is_safe = true
   guesses.reserve(count)
   if first is some(guess) {

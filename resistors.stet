@@ -9,17 +9,18 @@
 
 pub module
 
-part labels, rankings, proofs/resistors
+part filling, rankings, proofs/resistors
 
 import ./audit
-import ./balance { Masses }
 import ./conditions { Conditions }
 import ./grounding { Grounding }
-import ./lead { Lead }
+import ./labels/lead { Lead }
+import ./labels/masses { Masses, balanced_row }
+import ./labels/numbering { are_consistent, can_reach, is_cut_off, number_labels }
+import ./labels/scores { Row, Scores, are_of, as_chance, border_labels }
+import ./labels/tournament { Tournament }
 import ./network
 import ./outcome
-import ./ranking { Ranking }
-import ./scores { Row, Scores, are_of, as_chance, border_ranks }
 import ./solver/region
 import ./solver/wide { Wide }
 
@@ -165,17 +166,17 @@ pub fn solve(
   proof grounding.first_reference_is_ground(network, fixed, references)
   given = Conditions(network, fixed, injected, references)
   grounds = Grounding(network, given)
-  settled = settle(network, given, grounds, options)
+  computed = find_values(network, given, grounds, options)
 
   values = List.filled_by(
     network.node_count(),
-    node => given.fixed[node] else settled.values[node].rounded,
+    node => given.fixed[node] else computed.values[node].rounded,
   )
-  flows = network.edges.map(edge => flow_along(edge, settled.values))
+  flows = network.edges.map(edge => flow_along(edge, computed.values))
   residual = audit.residual(network, given, flows)
   throughput = audit.throughput(network, fixed, injected, flows)
 
-  is_converged = settled.is_converged
+  is_converged = computed.is_converged
     and throughput.is_finite()
     and residual.is_finite()
     and residual <= options.tolerance * throughput
@@ -188,7 +189,7 @@ pub fn solve(
     residual,
     throughput,
     grounded: grounds.nodes,
-    iterations: settled.iterations,
+    iterations: computed.iterations,
   }
 
   Outcome.of(solution, is_converged)
@@ -232,10 +233,16 @@ pub fn resistance(
   }
 }
 
-type Settled { values: List<Wide>, iterations: Size, is_converged: Bool }
+// `values` has one for each of the network's nodes.
+type NodeValues { values: List<Wide>, iterations: Size, is_converged: Bool }
 
-// Settles every region, and returns the values of all the network's nodes.
-fn settle(network: Network, given: Conditions, grounds: Grounding, options: Options) -> Settled {
+// Holds the fixed and grounded nodes, and settles each region between them.
+fn find_values(
+  network: Network,
+  given: Conditions,
+  grounds: Grounding,
+  options: Options,
+) -> NodeValues {
   require given.fixed.size == network.node_count(), given.injected.size == network.node_count()
   proved require every node in grounds.nodes {
     conditions.is_floating(network, node, given.fixed_pairs)
@@ -282,7 +289,7 @@ fn settle(network: Network, given: Conditions, grounds: Grounding, options: Opti
     is_converged = is_converged and settled.verdict.is_converged
   }
 
-  Settled { values, iterations, is_converged }
+  NodeValues { values, iterations, is_converged }
 }
 
 // Each fixed node has its value, and each grounded one has 0.

@@ -1,8 +1,8 @@
 fn winner(scores: [F64], tolerance: Tolerance) -> Int {
   var lead = Lead(scores.size - 1, Wide(scores[scores.size - 1]), tolerance)
-  for rank in reverse 0..scores.size - 1 { lead.enter(rank, Wide(scores[rank])) }
-  expect lead.score.rounded.bits() == scores[lead.rank].bits()
-  lead.rank
+  for label in reverse 0..scores.size - 1 { lead.enter(label, Wide(scores[label])) }
+  expect lead.score.rounded.bits() == scores[lead.label].bits()
+  lead.label
 }
 
 type Eighths = Int where 0 <= it <= 8
@@ -33,11 +33,11 @@ test "digits beyond a float's count, toward a tie or a lead" {
 
   var lead = Lead(1, high, 1e-20)
   lead.enter(0, low)
-  expect lead.rank == 0
+  expect lead.label == 0
 
   // These all round to one float.
   lead = Lead(2, Wide(0.5), 1e-20)
   lead.enter(1, Wide(0.5).plus(Wide(1e-18)))
   lead.enter(0, Wide(0.5))
-  expect lead.rank == 1
+  expect lead.label == 1
 }

@@ -48,10 +48,10 @@ pub fn fill_labels<Label: Key + Copy + Owned>(
 
   claim if succeeds and result is :converged(found) { are_chances(found) }
 
-  (known_ranks, labels) = rank_known(network, known)
+  (by_node, labels) = number_labels(network, known)
   (ranked, is_converged) = match scoring {
-    :plain => guess_ranks(network, known_ranks, options)
-    :balanced => first_places(order_ranks(network, known_ranks, options, scoring, 1))
+    :plain => fill_plainly(network, by_node, options)
+    :balanced => first_places(rank_numbered(network, by_node, options, scoring, 1))
   }
 
   guesses = ranked.map(found => found.map(guess => Guess {
@@ -66,42 +66,17 @@ fn first_places(ranked: (List<List<Guess<Int>>>, Bool)) -> (List<Guess<Int>?>, B
   (ranked.0.map(guesses => guesses.first()), ranked.1)
 }
 
-// Labels are ranked in the order that they first appear. Returns the rank of each known node's
-// label, and the labels in that order.
-fn rank_known<Label: Key + Copy + Owned>(
-  network: Network,
-  known: [(Int, Label)],
-) -> (List<Int?>, List<Label>) fails Invalid {
-  claim succeeds == are_consistent(known, network)
-  claim if succeeds {
-    result.0.size == network.node_count() and are_ranked(known, result.0, result.1)
-  }
-
-  var ranks = Map<Label, Int>(), known_ranks = List<Int?>.filled(network.node_count(), none)
-  for at, (node, label) in known {
-    invariant every position, entry in ranks.entry_list() { entry.value == position }
-    invariant are_ranked(known[..at], known_ranks, ranks.keys())
-
-    network.check_node(node)
-    rank = ranks.get_or_insert(label, ranks.size)
-    if known_ranks[node] is some(earlier) and earlier != rank { fail :conflict(node) }
-    known_ranks[node] = rank
-  }
-
-  (known_ranks, ranks.keys())
-}
-
 // Also returns whether every score converged.
-fn guess_ranks(network: Network, known: [Int?], options: Options) -> (List<Guess<Int>?>, Bool) {
+fn fill_plainly(network: Network, known: [Int?], options: Options) -> (List<Guess<Int>?>, Bool) {
   require known.size == network.node_count()
 
   claim are_founded(result.0, network, known)
   claim every node, guess in result.0 { guess is not none or is_cut_off(node, network, known) }
   claim if result.1 { are_chances(result.0) }
 
-  var guesses = known.map(rank => rank.map(label => Guess { label, confidence: 1.0 }))
+  var guesses = known.map(number => number.map(label => Guess { label, confidence: 1.0 }))
   var is_converged = true
-  regions = region.regions_of(network, known.map(rank => rank is not none))
+  regions = region.regions_of(network, known.map(number => number is not none))
   spec all = regions
   for at, found in take regions {
     // A region's nodes all get a label from its border. If it has none, they're cut off.
@@ -127,7 +102,7 @@ fn guess_in(
   options: Options,
   edit guesses: [Guess<Int>?],
 ) -> Bool {
-  proved require free.is_cut_from(network, known.map(rank => rank is not none))
+  proved require free.is_cut_from(network, known.map(number => number is not none))
   proved require are_founded(guesses, network, known)
 
   claim are_founded(guesses, network, known)
@@ -138,7 +113,7 @@ fn guess_in(
 
   claim if result and are_chances(old guesses) { are_chances(guesses) }
 
-  border = border_ranks(free, known)
+  border = border_labels(free, known)
   nothing = List.filled(free.nodes.size, Wide(0.0))
   var is_converged = true
 
@@ -150,7 +125,7 @@ fn guess_in(
     invariant leads.size == if turn == labels.size { 0 } else { free.nodes.size }
     invariant every lead in leads { has_only(lead, labels[turn..], is_converged) }
 
-    held = border.map(rank => if rank == label { 1.0 } else { 0.0 })
+    held = border.map(number => if number == label { 1.0 } else { 0.0 })
     settled = free.settle(held, nothing, options)
     is_converged = is_converged and settled.verdict.is_converged
     for at in 0..free.nodes.size {
@@ -179,7 +154,7 @@ fn guess_in(
     invariant are_founded(guesses, network, known)
     invariant every done in free.nodes[..at] { guesses[done] is not none }
 
-    guesses[free.nodes[at]] = Guess { label: lead.rank, confidence: lead.score.rounded }
+    guesses[free.nodes[at]] = Guess { label: lead.label, confidence: lead.score.rounded }
   }
 
   is_converged
@@ -199,26 +174,6 @@ spec fn are_chances<Label: Owned>(guesses: [Guess<Label>?]) -> Bool {
   }
 }
 
-// Each known node exists, and is given just one label.
-spec fn are_consistent<Label: Exact>(known: [(Int, Label)], network: Network) -> Bool {
-  every (node, label) in known {
-    0 <= node < network.node_count() and every pair in known { pair.0 != node or pair.1 == label }
-  }
-}
-
-// The nodes that are known have their labels' positions in `labels`, and no others have any.
-spec fn are_ranked<Label: Exact>(known: [(Int, Label)], ranks: [Int?], labels: [Label]) -> Bool {
-  (every (node, label) in known {
-    0 <= node < ranks.size
-      and ranks[node] is some(rank)
-      and 0 <= rank < labels.size
-      and labels[rank] == label
-  })
-    and every node, rank in ranks {
-      rank is none or any pair in known { pair.0 == node }
-    }
-}
-
 // The known nodes have their own labels, and each other label could have spread from one of them.
 spec fn are_founded(guesses: [Guess<Int>?], network: Network, known: [Int?]) -> Bool {
   guesses.size == known.size and every node, maybe in guesses {
@@ -228,12 +183,4 @@ spec fn are_founded(guesses: [Guess<Int>?], network: Network, known: [Int?]) -> 
       none => known[node] is none
     }
   }
-}
-
-spec fn can_reach(node: Int, label: Int, network: Network, known: [Int?]) -> Bool {
-  any source, rank in known { rank == label and network.are_joined(node, source) }
-}
-
-spec fn is_cut_off(node: Int, network: Network, known: [Int?]) -> Bool {
-  every source, rank in known { rank is none or not network.are_joined(node, source) }
 }

@@ -1,14 +1,14 @@
 // The scores of the labels that a walk from a region's nodes could meet first.
 
-import ./solver/region { Options, Region, Settled }
-import ./solver/wide { Wide }
+import ../solver/region { Options, Region, Settled }
+import ../solver/wide { Wide }
 
 // Two scores may each be off by several times their estimated error.
 pub const blur_per_error = 8.0
 
 pub type Scores {
   pub readonly nodes: List<Int>,
-  // The ranks of the labels on the region's border, in order.
+  // The labels on the region's border, in order.
   pub readonly labels: List<Int>,
   // Each label's chances, which may stray past 0 or 1.
   pub readonly columns: List<Settled>,
@@ -18,11 +18,10 @@ pub type Scores {
 // Scores that didn't converge are taken as they are, so they have no blur.
 pub data Row { scores: List<Wide>, blur: F64, is_converged: Bool }
 
-// `known` has the rank of each known node's label.
 pub fn Scores.new(edit free: Region, known: [Int?], options: Options) -> Scores {
   claim are_of(result.nodes, result.labels, old free, known)
 
-  labels = Set.of(border_ranks(free, known)).keys().sorted()
+  labels = Set.of(border_labels(free, known)).keys().sorted()
   nothing = List.filled(free.nodes.size, Wide(0.0))
   columns = labels.map(label => free.settle(held_for(label, free, known), nothing, options))
   Scores { nodes: free.nodes, labels, columns }
@@ -52,7 +51,7 @@ pub fn Scores.row(self, position: Int) -> Row {
   }
 }
 
-pub fn border_ranks(free: Region, known: [Int?]) -> List<Int> {
+pub fn border_labels(free: Region, known: [Int?]) -> List<Int> {
   free.border.map(node => known[node] else panic("only known nodes are held"))
 }
 

@@ -5,10 +5,10 @@
 // it's still far below the tolerance, and its mass collects the errors of all the piece's nodes.
 
 import math
-import ./network { Network }
+import ../network { Network }
 import ./scores { Row, Scores, are_of, as_chance, blur_per_error }
-import ./solver/region { Options, Region, Settled, Tolerance }
-import ./solver/wide { Wide }
+import ../solver/region { Options, Region, Settled, Tolerance }
+import ../solver/wide { Wide }
 
 // `error` estimates the most that `total` is off by.
 pub type Mass { total: Wide = Wide(0.0), error: F64 = 0.0 }
@@ -17,11 +17,11 @@ pub type Masses {
   // The number of each node's piece, and the size of each piece.
   pieces: List<Int>,
   sizes: List<Int>,
-  // The key is a piece's number and a label's rank.
+  // The key is a piece's number and a label's.
   by_label: Map<(Int, Int), Mass>,
 }
 
-// Counts just the known nodes. `known` has the rank of each one's label.
+// Counts just the known nodes.
 pub fn Masses.new(network: Network, known: [Int?]) -> Masses {
   var masses = Masses { pieces: List.filled(known.size, 0), sizes: [], by_label: Map() }
   for piece, nodes in network.pieces(List.filled(known.size, false)) {
@@ -86,7 +86,7 @@ fn Mass.with_chances(self, column: Settled) -> Mass {
 const balanced_margin = 16.0
 
 // The balanced scores at the node that has this position in a region.
-pub fn row(scored: Scores, masses: [Mass], position: Int, tolerance: Tolerance) -> Row {
+pub fn balanced_row(scored: Scores, masses: [Mass], position: Int, tolerance: Tolerance) -> Row {
   var shares = List.filled_by(masses.size, at => {
     as_chance(scored.columns[at].values[position]).over(masses[at].total)
   })

@@ -1,8 +1,8 @@
 fn order_of(scores: [Wide], tolerance: Tolerance) -> List<Int> {
-  var ranking = Ranking(scores, tolerance), order = List<Int>()
+  var tournament = Tournament(scores, tolerance), order = List<Int>()
   for _ in scores {
-    label = ranking.winner()
-    ranking.remove(label)
+    label = tournament.winner()
+    tournament.remove(label)
     order.push(label)
   }
 
@@ -47,6 +47,6 @@ test "the safe winner is the first tied label that's a blur or more above all th
       and scores[..label].all(earlier => scores[label] - earlier >= blur)
   })
 
-  ranking = Ranking(scores.map(score => Wide(F64(score) / 16.0)), F64(slack) / 16.0)
-  expect ranking.safe_winner(ranking.winner(), F64(blur) / 16.0) == expected
+  tournament = Tournament(scores.map(score => Wide(F64(score) / 16.0)), F64(slack) / 16.0)
+  expect tournament.safe_winner(tournament.winner(), F64(blur) / 16.0) == expected
 }

@@ -4,11 +4,11 @@
 // A label is known here by its position in a list of scores, which is in the order that the labels
 // are listed. Scores are from 0 to 1, or NaN.
 
-import ./solver/region { Tolerance }
-import ./solver/wide { Wide }
+import ../solver/region { Tolerance }
+import ../solver/wide { Wide }
 
-// A tournament, so that finding each place doesn't take a look at every label.
-pub type Ranking {
+// It's a tree, so that finding each place doesn't take a look at every label.
+pub type Tournament {
   // Item n is the higher of items 2n and 2n + 1, and the second half has the labels' scores.
   highest: List<Wide>,
   tolerance: Tolerance,
@@ -18,24 +18,25 @@ pub type Ranking {
 const not_a_number = Wide(-1.0)
 const absent = Wide(-2.0)
 
-pub fn Ranking.new(scores: [Wide], tolerance: Tolerance) -> Ranking {
+pub fn Tournament.new(scores: [Wide], tolerance: Tolerance) -> Tournament {
   var width = 1
   while width < scores.size { width *= 2 }
 
-  var ranking = Ranking { highest: List.filled(2 * width, absent), tolerance }
+  var tournament = Tournament { highest: List.filled(2 * width, absent), tolerance }
   for at, score in scores {
-    ranking.highest[width + at] = if score.rounded.is_nan() { not_a_number } else { score }
+    tournament.highest[width + at] = if score.rounded.is_nan() { not_a_number } else { score }
   }
 
   for item in reverse 1..width {
-    ranking.highest[item] = higher(ranking.highest[2 * item], ranking.highest[2 * item + 1])
+    tournament.highest[item] =
+      higher(tournament.highest[2 * item], tournament.highest[2 * item + 1])
   }
 
-  ranking
+  tournament
 }
 
 // The label that wins among those left. There has to be one.
-pub fn Ranking.winner(self) -> Int {
+pub fn Tournament.winner(self) -> Int {
   highest = @highest[1]
   @first_where(score => {
     margin = @rough_margin(highest, score)
@@ -44,7 +45,7 @@ pub fn Ranking.winner(self) -> Int {
 }
 
 // How far a score is above the edge of the tie. Plain floats are much faster, and usually enough.
-fn Ranking.rough_margin(self, highest: Wide, score: Wide) -> F64 {
+fn Tournament.rough_margin(self, highest: Wide, score: Wide) -> F64 {
   @tolerance - (highest.rounded - score.rounded)
 }
 
@@ -54,7 +55,7 @@ const roughness = 1e-15
 // Two labels that are equal on paper can get scores on either side of the edge of a tie, and then
 // the later one wins. So this starts from the winner, and passes over each label that's less than
 // `blur` above an earlier one. It returns none if that leaves no label that's tied for the lead.
-pub fn Ranking.safe_winner(self, winner: Int, blur: F64) -> Int? {
+pub fn Tournament.safe_winner(self, winner: Int, blur: F64) -> Int? {
   if @rough_margin(@highest[1], @highest[@width() + winner]) > blur + roughness { return winner }
 
   var label = winner
@@ -68,7 +69,7 @@ pub fn Ranking.safe_winner(self, winner: Int, blur: F64) -> Int? {
   }
 }
 
-pub fn Ranking.remove(edit self, label: Int) {
+pub fn Tournament.remove(edit self, label: Int) {
   var item = @width() + label, highest = absent
   @highest[item] = absent
   while item > 1 {
@@ -79,7 +80,7 @@ pub fn Ranking.remove(edit self, label: Int) {
 }
 
 // Finds the first label whose score is high enough. The highest score has to be.
-fn Ranking.first_where(self, is_enough: fn(Wide) -> Bool) -> Int {
+fn Tournament.first_where(self, is_enough: fn(Wide) -> Bool) -> Int {
   var item = 1
   while item < @width() {
     item = 2 * item + if is_enough(@highest[2 * item]) { 0 } else { 1 }
@@ -88,7 +89,7 @@ fn Ranking.first_where(self, is_enough: fn(Wide) -> Bool) -> Int {
   item - @width()
 }
 
-fn Ranking.highest_before(self, label: Int) -> Wide {
+fn Tournament.highest_before(self, label: Int) -> Wide {
   var item = @width() + label, found = absent
   while item > 1 {
     if item % 2 == 1 { found = higher(found, @highest[item - 1]) }
@@ -102,4 +103,4 @@ fn higher(a: Wide, b: Wide) -> Wide {
   if b.exceeds(a) { b } else { a }
 }
 
-fn Ranking.width(self) -> Int { @highest.size / 2 }
+fn Tournament.width(self) -> Int { @highest.size / 2 }
