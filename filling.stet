@@ -1,6 +1,4 @@
-// Fills in unknown labels by the harmonic method of Zhu, Ghahramani and Lafferty. A label's score
-// at a node is the node's value when that label's nodes are held at 1, and the other known ones
-// at 0.
+// Gives each node the label that wins there.
 
 part of resistors
 
@@ -76,7 +74,7 @@ fn fill_plainly(network: Network, known: [Int?], options: Options) -> (List<Gues
 
   var guesses = known.map(number => number.map(label => Guess { label, confidence: 1.0 }))
   var is_converged = true
-  regions = region.regions_of(network, known.map(number => number is not none))
+  regions = regions_between(network, known)
   spec all = regions
   for at, found in take regions {
     // A region's nodes all get a label from its border. If it has none, they're cut off.
@@ -113,20 +111,14 @@ fn guess_in(
 
   claim if result and are_chances(old guesses) { are_chances(guesses) }
 
-  border = border_labels(free, known)
-  nothing = List.filled(free.nodes.size, Wide(0.0))
+  labels = labels_around(free, known)
   var is_converged = true
-
-  // A walk from the region can meet just the labels on its border first, so no other may win.
-  labels = Set.of(border).keys().sorted()
-  prove every label in labels { border.has(label) }
   var leads = List<Lead>()
   for turn, label in reverse labels {
     invariant leads.size == if turn == labels.size { 0 } else { free.nodes.size }
     invariant every lead in leads { has_only(lead, labels[turn..], is_converged) }
 
-    held = border.map(number => if number == label { 1.0 } else { 0.0 })
-    settled = free.settle(held, nothing, options)
+    settled = chances_of(label, edit free, known, options)
     is_converged = is_converged and settled.verdict.is_converged
     for at in 0..free.nodes.size {
       invariant leads.size == if turn == labels.size - 1 { at } else { free.nodes.size }

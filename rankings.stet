@@ -62,7 +62,7 @@ fn rank_numbered(
   claim every node, guesses in result.0 { guesses.size > 0 or is_cut_off(node, network, known) }
   claim if result.1 { are_in_range(result.0) }
 
-  regions = region.regions_of(network, known.map(number => number is not none))
+  regions = regions_between(network, known)
   spec all = regions
   var ranked = List<Ranked>()
   match scoring {

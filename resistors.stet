@@ -17,7 +17,9 @@ import ./grounding { Grounding }
 import ./labels/lead { Lead }
 import ./labels/masses { Masses, balanced_row }
 import ./labels/numbering { are_consistent, can_reach, is_cut_off, number_labels }
-import ./labels/scores { Row, Scores, are_of, as_chance, border_labels }
+import ./labels/scores {
+  Row, Scores, are_of, as_chance, chances_of, labels_around, regions_between,
+}
 import ./labels/tournament { Tournament }
 import ./network
 import ./outcome

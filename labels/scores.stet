@@ -1,16 +1,44 @@
-// The scores of the labels that a walk from a region's nodes could meet first.
+// Finds plain scores, by the harmonic method of Zhu, Ghahramani and Lafferty. The chance that a
+// walk from a node meets a label first is the node's value when that label's nodes are held at 1,
+// and the other known ones at 0.
 
+import ../network { Network }
 import ../solver/region { Options, Region, Settled }
 import ../solver/wide { Wide }
 
 // Two scores may each be off by several times their estimated error.
 pub const blur_per_error = 8.0
 
+// The known nodes cut the network into regions.
+pub fn regions_between(network: Network, known: [Int?]) -> List<Region> {
+  region.regions_of(network, known.map(label => label is not none))
+}
+
+// The labels on a region's border, in order. A walk from the region can meet no other first.
+pub fn labels_around(free: Region, known: [Int?]) -> List<Int> {
+  claim are_of(free.nodes, result, free, known)
+
+  labels = free.border.map(node => known[node] else panic("only known nodes are held"))
+  Set.of(labels).keys().sorted()
+}
+
+// A label's chances in a region, which may stray past 0 or 1. Filling and ranking both get theirs
+// here, since a ranking has to begin with the very score that filling gives.
+pub fn chances_of(label: Int, edit free: Region, known: [Int?], options: Options) -> Settled {
+  claim result.values.size == free.nodes.size
+
+  free.settle(held_for(label, free, known), [], options)
+}
+
+fn held_for(label: Int, free: Region, known: [Int?]) -> List<F64> {
+  free.border.map(node => if known[node] == label { 1.0 } else { 0.0 })
+}
+
+// The chances of all the labels around a region.
 pub type Scores {
   pub readonly nodes: List<Int>,
-  // The labels on the region's border, in order.
   pub readonly labels: List<Int>,
-  // Each label's chances, which may stray past 0 or 1.
+  // One for each label.
   pub readonly columns: List<Settled>,
 }
 
@@ -21,9 +49,8 @@ pub data Row { scores: List<Wide>, blur: F64, is_converged: Bool }
 pub fn Scores.new(edit free: Region, known: [Int?], options: Options) -> Scores {
   claim are_of(result.nodes, result.labels, old free, known)
 
-  labels = Set.of(border_labels(free, known)).keys().sorted()
-  nothing = List.filled(free.nodes.size, Wide(0.0))
-  columns = labels.map(label => free.settle(held_for(label, free, known), nothing, options))
+  labels = labels_around(free, known)
+  columns = labels.map(label => chances_of(label, edit free, known, options))
   Scores { nodes: free.nodes, labels, columns }
 }
 
@@ -49,14 +76,6 @@ pub fn Scores.row(self, position: Int) -> Row {
     blur: if is_converged { blur_per_error * error } else { 0.0 },
     is_converged,
   }
-}
-
-pub fn border_labels(free: Region, known: [Int?]) -> List<Int> {
-  free.border.map(node => known[node] else panic("only known nodes are held"))
-}
-
-fn held_for(label: Int, free: Region, known: [Int?]) -> List<F64> {
-  free.border.map(node => if known[node] == label { 1.0 } else { 0.0 })
 }
 
 // A score can stray past 0 or 1 by its error, and a chance can't.

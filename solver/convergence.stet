@@ -85,10 +85,11 @@ pub type Tally {
   throughput: F64,
 }
 
-// `injected` has one for each free node, and `values` has theirs and then the border's.
-pub fn Tally.new(edges: [Edge], values: [Wide], injected: [Wide]) -> Tally {
-  ground = injected.size
-  var sums = injected + [Wide(0.0)]
+// The free nodes are those below `ground`. `values` has theirs and then the border's, and
+// `injected` has theirs or is empty.
+pub fn Tally.new(ground: Size, edges: [Edge], values: [Wide], injected: [Wide]) -> Tally {
+  var sums = List.filled(ground + 1, Wide(0.0))
+  sums[..injected.size].copy_from(injected)
   var traffic = sums.map(flow => flow.rounded.abs())
   injected_traffic = math.sum(traffic)
   for edge in edges {

@@ -112,8 +112,10 @@ pub data Settled { values: List<Wide>, iterations: Size, verdict: Verdict }
 const max_idle_rounds = 12
 
 // Finds the free nodes' values, given the border's and the flow that's injected at each free node.
+// `injected` may be empty if there's none.
 pub fn Region.settle(edit self, held: [F64], injected: [Wide], options: Options) -> Settled {
-  require held.size == @border.size, held.size > 0, injected.size == @nodes.size
+  require held.size == @border.size, held.size > 0
+  require injected.is_empty() or injected.size == @nodes.size
 
   claim result.values.size == @nodes.size
   claim if every flow in injected { flow.rounded == 0.0 } {
@@ -168,8 +170,7 @@ pub fn Region.sharpen(self, edit settled: Settled, held: [F64], options: Options
   values.extend(settled.values)
   for value in held { values.push(Wide(value)) }
 
-  nothing = List.filled(@nodes.size, Wide(0.0))
-  (after, iterations) = @refine(system, edit values, nothing, options, sharpness)
+  (after, iterations) = @refine(system, edit values, [], options, sharpness)
   if after.is_converged and after.share_of_goal() < before.share_of_goal() {
     values.truncate(@nodes.size)
     (settled.values, settled.verdict) = (values, after)
@@ -192,7 +193,7 @@ fn Region.refine(
 ) -> (Verdict, Size) {
   var iterations: Size = 0, headway = Headway()
   loop {
-    tally = Tally(@edges, values, injected)
+    tally = Tally(@nodes.size, @edges, values, injected)
     verdict = Verdict(values, tally, system, options.tolerance)
     aim = Error { ..verdict.goal, value: verdict.goal.value / sharpness }
     if verdict.is_converged and verdict.estimate.is_within(aim) { return (verdict, iterations) }

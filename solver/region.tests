@@ -50,12 +50,11 @@ fn tangled_region() -> Region {
 test "sharpening cuts the error, and takes the limit on iterations at most once more" {
   var free = tangled_region()
   held = free.border.map(node => F64(node))
-  nothing = List.filled(free.nodes.size, Wide(0.0))
-  truth = free.settle(held, nothing, Options { tolerance: 1e-28 })
+  truth = free.settle(held, [], Options { tolerance: 1e-28 })
 
   options = Options { tolerance: 0.01, max_iterations: each(8, 12, 1000) }
   sharpness = each(1e3, 1e8, 1e14, 1e20)
-  var settled = free.settle(held, nothing, options)
+  var settled = free.settle(held, [], options)
   limit = settled.iterations + options.max_iterations
   free.sharpen(edit settled, held, options, sharpness)
 
