@@ -2,12 +2,6 @@
 
 part of resistors
 
-pub data Guess<Label: Owned> {
-  label: Label,
-  // The label's score at the node.
-  confidence: F64,
-}
-
 // A label's plain score is the chance that a random walk from the node meets it before any other.
 // Its balanced score is that divided by the sum of its chances over the connected piece, and then
 // scaled so that the node's scores add up to 1. That isn't a chance.
@@ -47,12 +41,12 @@ pub fn fill_labels<Label: Key + Copy + Owned>(
   claim if succeeds and result is :converged(found) { are_chances(found) }
 
   (by_node, labels) = number_labels(network, known)
-  (ranked, is_converged) = match scoring {
+  (numbered, is_converged) = match scoring {
     :plain => fill_plainly(network, by_node, options)
-    :balanced => first_places(rank_numbered(network, by_node, options, scoring, 1))
+    :balanced => fill_balanced(network, by_node, options)
   }
 
-  guesses = ranked.map(found => found.map(guess => Guess {
+  guesses = numbered.map(found => found.map(guess => Guess {
     label: labels[guess.label],
     confidence: guess.confidence,
   }))
@@ -60,11 +54,8 @@ pub fn fill_labels<Label: Key + Copy + Owned>(
   Outcome.of(guesses, is_converged)
 }
 
-fn first_places(ranked: (List<List<Guess<Int>>>, Bool)) -> (List<Guess<Int>?>, Bool) {
-  (ranked.0.map(guesses => guesses.first()), ranked.1)
-}
+// These two also return whether every score converged.
 
-// Also returns whether every score converged.
 fn fill_plainly(network: Network, known: [Int?], options: Options) -> (List<Guess<Int>?>, Bool) {
   require known.size == network.node_count()
 
@@ -72,62 +63,73 @@ fn fill_plainly(network: Network, known: [Int?], options: Options) -> (List<Gues
   claim every node, guess in result.0 { guess is not none or is_cut_off(node, network, known) }
   claim if result.1 { are_chances(result.0) }
 
-  var guesses = known.map(number => number.map(label => Guess { label, confidence: 1.0 }))
-  var is_converged = true
+  var guesses = known.map(label => label.map(certain)), is_converged = true
   regions = regions_between(network, known)
   spec all = regions
-  for at, found in take regions {
-    // A region's nodes all get a label from its border. If it has none, they're cut off.
+  for at, free in take regions {
     invariant every done in all[..at] {
       every node in done.nodes {
         guesses[node] is not none or is_cut_off(node, network, known)
       }
     }
 
-    has_converged = guess_in(found, network, known, options, edit guesses)
+    has_converged = plain_winners(free, known, options).store(edit guesses, network, known)
     is_converged = is_converged and has_converged
   }
 
   (guesses, is_converged)
 }
 
-// Gives each of a region's nodes the label that wins there, and returns whether every score
-// converged.
-fn guess_in(
-  take free: region.Region,
-  network: Network,
-  known: [Int?],
-  options: Options,
-  edit guesses: [Guess<Int>?],
-) -> Bool {
-  proved require free.is_cut_from(network, known.map(number => number is not none))
-  proved require are_founded(guesses, network, known)
+fn fill_balanced(network: Network, known: [Int?], options: Options) -> (List<Guess<Int>?>, Bool) {
+  require known.size == network.node_count()
 
-  claim are_founded(guesses, network, known)
-  claim every node, guess in old guesses { guess is none or guesses[node] is not none }
-  claim every node in (old free).nodes {
-    guesses[node] is not none or is_cut_off(node, network, known)
+  claim are_founded(result.0, network, known)
+  claim every node, guess in result.0 { guess is not none or is_cut_off(node, network, known) }
+  claim if result.1 { are_chances(result.0) }
+
+  (regions, masses) = score_with_masses(network, known, options)
+  spec all = regions
+  var guesses = known.map(label => label.map(certain)), is_converged = true
+  for at, scored in take regions {
+    invariant every done in all[..at] {
+      every node in done.nodes {
+        guesses[node] is not none or is_cut_off(node, network, known)
+      }
+    }
+
+    has_converged =
+      balanced_winners(scored, masses, options.tolerance).store(edit guesses, network, known)
+    is_converged = is_converged and has_converged
   }
 
-  claim if result and are_chances(old guesses) { are_chances(guesses) }
+  (guesses, is_converged)
+}
 
-  labels = labels_around(free, known)
-  var is_converged = true
-  var leads = List<Lead>()
+// The label that wins at each of a region's nodes, if it has any labels.
+type Winners { nodes: List<Int>, labels: List<Int>, guesses: List<Guess<Int>>, is_converged: Bool }
+  claim @guesses.size == if @labels.is_empty() { 0 } else { @nodes.size }
+  claim every guess in @guesses { @labels.has(guess.label) }
+
+// This holds just one label's chances at a time, so its memory doesn't grow with their number.
+fn plain_winners(take free: Region, known: [Int?], options: Options) -> Winners {
+  claim are_of(result.nodes, result.labels, old free, known)
+
+  border = Border(free, known)
+  labels = border.labels()
+  var leads = List<Lead>(), is_converged = true
   for turn, label in reverse labels {
     invariant leads.size == if turn == labels.size { 0 } else { free.nodes.size }
-    invariant every lead in leads { has_only(lead, labels[turn..], is_converged) }
+    invariant every lead in leads { has_only(lead, labels[turn..]) }
 
-    settled = chances_of(label, edit free, known, options)
-    is_converged = is_converged and settled.verdict.is_converged
+    chances = border.chances_of(label, edit free, options)
+    is_converged = is_converged and chances.verdict.is_converged
     for at in 0..free.nodes.size {
       invariant leads.size == if turn == labels.size - 1 { at } else { free.nodes.size }
       invariant every other, lead in leads {
-        has_only(lead, labels[(if other < at { turn } else { turn + 1 })..], is_converged)
+        has_only(lead, labels[(if other < at { turn } else { turn + 1 })..])
       }
 
-      score = as_chance(settled.values[at])
-      is_converged = is_converged and not score.rounded.is_nan()
+      score = as_chance(chances.values[at])
       if at < leads.size {
         leads[at].enter(label, score)
       } else {
@@ -136,27 +138,49 @@ fn guess_in(
     }
   }
 
-  prove every node in free.nodes {
-    0 <= node < known.size
-      and known[node] is none
-      and every label in labels { can_reach(node, label, network, known) }
-  }
-
-  for at, lead in leads {
-    invariant are_founded(guesses, network, known)
-    invariant every done in free.nodes[..at] { guesses[done] is not none }
-
-    guesses[free.nodes[at]] = Guess { label: lead.label, confidence: lead.score.rounded }
-  }
-
-  is_converged
+  guesses = leads.map(lead => Guess { label: lead.label, confidence: lead.score.rounded })
+  Winners { nodes: free.nodes, labels, guesses, is_converged }
 }
 
-// No other labels have been entered, and if the scores converged, each is from 0 to 1.
-spec fn has_only(lead: Lead, labels: [Int], is_converged: Bool) -> Bool {
-  every (label, score) in lead.entries {
-    labels.has(label) and (not is_converged or 0.0 <= score.rounded <= 1.0)
+fn balanced_winners(take scored: Scores, masses: Masses, tolerance: Tolerance) -> Winners {
+  claim result.nodes == (old scored).nodes and result.labels == (old scored).labels
+
+  var guesses = List<Guess<Int>>(), is_converged = true
+  if scored.labels is [label] {
+    guesses = List.filled(scored.nodes.size, certain(label))
+  } else if scored.labels.size > 1 {
+    own_masses = masses.in_region(scored)
+    for at in 0..scored.nodes.size {
+      row = balanced_row(scored, own_masses, at, tolerance)
+      (guess, is_safe) = row.careful_winner()
+      guesses.push(guess)
+      is_converged = is_converged and row.is_converged and is_safe
+    }
   }
+
+  Winners { nodes: scored.nodes, labels: scored.labels, guesses, is_converged }
+}
+
+// Puts each winner at its node's number, and returns whether they converged.
+fn Winners.store(self, edit guesses: [Guess<Int>?], network: Network, known: [Int?]) -> Bool {
+  proved require can_meet(@nodes, @labels, network, known)
+  proved require are_founded(guesses, network, known)
+
+  claim are_founded(guesses, network, known)
+  claim every node, guess in old guesses { guess is none or guesses[node] is not none }
+  claim every node in @nodes {
+    guesses[node] is not none or is_cut_off(node, network, known)
+  }
+
+  claim if result and are_chances(old guesses) { are_chances(guesses) }
+
+  for at, guess in @guesses { guesses[@nodes[at]] = guess }
+  @is_converged and @guesses.all(guess => 0.0 <= guess.confidence <= 1.0)
+}
+
+// No other labels have been entered.
+spec fn has_only(lead: Lead, labels: [Int]) -> Bool {
+  every (label, _) in lead.entries { labels.has(label) }
 }
 
 // Every confidence is from 0 to 1, so none is NaN.

@@ -35,8 +35,12 @@ pub fn rank_labels<Label: Key + Copy + Owned>(
   claim if succeeds and result is :converged(found) { are_in_range(found) }
 
   (by_node, labels) = number_labels(network, known)
-  (ranked, is_converged) = rank_numbered(network, by_node, options, scoring, all_places)
-  rankings = ranked.map(found => found.map(guess => Guess {
+  (numbered, is_converged) = match scoring {
+    :plain => rank_plainly(network, by_node, options)
+    :balanced => rank_balanced(network, by_node, options)
+  }
+
+  rankings = numbered.map(found => found.map(guess => Guess {
     label: labels[guess.label],
     confidence: guess.confidence,
   }))
@@ -44,17 +48,12 @@ pub fn rank_labels<Label: Key + Copy + Owned>(
   Outcome.of(rankings, is_converged)
 }
 
-type Places = Int where it > 0
+// These two also return whether every ranking converged.
 
-const all_places = Int.max_value()
-
-// Gives each node at most this many places. Also returns whether every ranking converged.
-fn rank_numbered(
+fn rank_plainly(
   network: Network,
   known: [Int?],
   options: Options,
-  scoring: Scoring,
-  places: Places,
 ) -> (List<List<Guess<Int>>>, Bool) {
   require known.size == network.node_count()
 
@@ -62,48 +61,42 @@ fn rank_numbered(
   claim every node, guesses in result.0 { guesses.size > 0 or is_cut_off(node, network, known) }
   claim if result.1 { are_in_range(result.0) }
 
+  var rankings = known.map(only_label), is_converged = true
   regions = regions_between(network, known)
   spec all = regions
-  var ranked = List<Ranked>()
-  match scoring {
-    :plain => for at, free in take regions {
-      invariant are_ranked_regions(ranked, all[..at], known)
-
-      ranked.push(rank_plainly(free, known, options, places))
-    }
-    :balanced => {
-      // A label's mass isn't known until every region of its piece has been scored.
-      var masses = Masses(network, known), scored = List<Scores>()
-      for at, free in take regions {
-        invariant scored.size == at
-          and every done, found in scored { are_of(found.nodes, found.labels, all[done], known) }
-
-        scored.push(masses.score(free, known, options))
-      }
-
-      for at, found in take scored {
-        invariant are_ranked_regions(ranked, all[..at], known)
-
-        ranked.push(rank_balanced(found, masses, options, places))
-      }
-    }
-  }
-
-  var rankings = known.map(only_label), is_converged = true
-  for at, found in take ranked {
-    invariant are_all_founded(rankings, network, known)
+  for at, free in take regions {
     invariant every done in all[..at] {
       every node in done.nodes { rankings[node].size > 0 or is_cut_off(node, network, known) }
     }
 
-    prove every node in found.nodes {
-      0 <= node < known.size
-        and known[node] is none
-        and (every label in found.labels { can_reach(node, label, network, known) })
-        and (found.labels.size > 0 or is_cut_off(node, network, known))
+    has_converged = plain_rankings(free, known, options).store(edit rankings, network, known)
+    is_converged = is_converged and has_converged
+  }
+
+  (rankings, is_converged)
+}
+
+fn rank_balanced(
+  network: Network,
+  known: [Int?],
+  options: Options,
+) -> (List<List<Guess<Int>>>, Bool) {
+  require known.size == network.node_count()
+
+  claim are_all_founded(result.0, network, known)
+  claim every node, guesses in result.0 { guesses.size > 0 or is_cut_off(node, network, known) }
+  claim if result.1 { are_in_range(result.0) }
+
+  (regions, masses) = score_with_masses(network, known, options)
+  spec all = regions
+  var rankings = known.map(only_label), is_converged = true
+  for at, scored in take regions {
+    invariant every done in all[..at] {
+      every node in done.nodes { rankings[node].size > 0 or is_cut_off(node, network, known) }
     }
 
-    has_converged = found.store(edit rankings)
+    has_converged =
+      balanced_rankings(scored, masses, options.tolerance).store(edit rankings, network, known)
     is_converged = is_converged and has_converged
   }
 
@@ -118,50 +111,30 @@ type Ranked {
   is_converged: Bool,
 }
   claim @rankings.size == @nodes.size
-  claim every guesses in @rankings { is_drawn_from(guesses, @labels, false) }
-
-// Puts each ranking at its node's number, and returns whether they converged.
-fn Ranked.store(take self, edit rankings: [List<Guess<Int>>]) -> Bool {
-  claim every node, guesses in rankings {
-    if (old self).nodes.has(node) {
-      is_drawn_from(guesses, (old self).labels, result)
-    } else {
-      identical(guesses, (old rankings)[node])
-    }
-  }
-
-  Ranked { nodes, rankings: own, is_converged, .. } = take self
-  are_scores = own.all(guesses => guesses.all(guess => 0.0 <= guess.confidence <= 1.0))
-  for at, guesses in take own { rankings[nodes[at]] = guesses }
-  is_converged and are_scores
-}
+  claim every guesses in @rankings { is_drawn_from(guesses, @labels) }
 
 // This is for telling close scores from equal ones, where the edge of a tie falls between them.
 const doubt_sharpness = 1e4
 
-fn rank_plainly(
-  take free: region.Region,
-  known: [Int?],
-  options: Options,
-  places: Places,
-) -> Ranked {
+fn plain_rankings(take free: Region, known: [Int?], options: Options) -> Ranked {
   claim are_of(result.nodes, result.labels, old free, known)
 
   var scored = Scores(edit free, known, options)
   if scored.labels.size <= 1 { return unopposed(scored) }
 
-  // Until they're sharpened, these are the very scores that filling uses.
+  // The first place has to be the one that filling gives. So a doubtful node's is picked now, while
+  // these are still the very scores that filling uses.
   var rankings = List<List<Guess<Int>>>(), doubtful = List<(Int, Guess<Int>)>()
   var is_converged = true
   for at in 0..scored.nodes.size {
-    row = scored.row(at)
-    (guesses, order) = rank_row(row, scored.labels, options.tolerance, places)
-    rankings.push(guesses)
+    row = scored.row(at, options.tolerance)
     is_converged = is_converged and row.is_converged
-    if order != :clear {
-      // The first place has to be the one that filling gives, which is by the rule alone.
-      winner = Tournament(row.scores, options.tolerance).winner()
-      doubtful.push((at, guess_of(winner, row, scored.labels)))
+    if row.ranking_if_safe() is some(guesses) {
+      rankings.push(guesses)
+    } else {
+      first = row.winner()
+      rankings.push([first])
+      doubtful.push((at, first))
     }
   }
 
@@ -170,15 +143,15 @@ fn rank_plainly(
   }
 
   for (at, first) in doubtful {
-    (guesses, order) = rank_row(scored.row(at), scored.labels, options.tolerance, places, first)
+    (guesses, is_safe) = scored.row(at, options.tolerance).careful_ranking_after(first)
     rankings[at] = guesses
-    is_converged = is_converged and order != :unsafe
+    is_converged = is_converged and is_safe
   }
 
   Ranked { nodes: scored.nodes, labels: scored.labels, rankings, is_converged }
 }
 
-fn rank_balanced(take scored: Scores, masses: Masses, options: Options, places: Places) -> Ranked {
+fn balanced_rankings(take scored: Scores, masses: Masses, tolerance: Tolerance) -> Ranked {
   claim result.nodes == (old scored).nodes and result.labels == (old scored).labels
 
   if scored.labels.size <= 1 { return unopposed(scored) }
@@ -186,10 +159,10 @@ fn rank_balanced(take scored: Scores, masses: Masses, options: Options, places: 
   var rankings = List<List<Guess<Int>>>(), is_converged = true
   own_masses = masses.in_region(scored)
   for at in 0..scored.nodes.size {
-    row = balanced_row(scored, own_masses, at, options.tolerance)
-    (guesses, order) = rank_row(row, scored.labels, options.tolerance, places)
+    row = balanced_row(scored, own_masses, at, tolerance)
+    (guesses, is_safe) = row.careful_ranking()
     rankings.push(guesses)
-    is_converged = is_converged and row.is_converged and order != :unsafe
+    is_converged = is_converged and row.is_converged and is_safe
   }
 
   Ranked { nodes: scored.nodes, labels: scored.labels, rankings, is_converged }
@@ -201,67 +174,32 @@ fn unopposed(take scored: Scores) -> Ranked {
   Ranked { nodes: scored.nodes, labels: scored.labels, rankings, is_converged: true }
 }
 
-fn only_label(number: Int?) -> List<Guess<Int>> {
-  if number is some(label) { [Guess { label, confidence: 1.0 }] } else { [] }
+fn only_label(found: Int?) -> List<Guess<Int>> {
+  if found is some(label) { [certain(label)] } else { [] }
 }
 
-// The rule for ties may put a label ahead of an earlier one that could be equal to it on paper. If
-// it did, the order was either mended or is unsafe.
-type Order = clear | mended | unsafe
+// Puts each ranking at its node's number, and returns whether they converged.
+fn Ranked.store(
+  take self,
+  edit rankings: [List<Guess<Int>>],
+  network: Network,
+  known: [Int?],
+) -> Bool {
+  proved require can_meet(@nodes, @labels, network, known)
+  proved require are_all_founded(rankings, network, known)
 
-// Ranks one node's labels. If `first` is given, it gets the first place whatever the scores.
-fn rank_row(
-  row: Row,
-  labels: [Int],
-  tolerance: Tolerance,
-  places: Places,
-  first: Guess<Int>? = none,
-) -> (List<Guess<Int>>, Order) {
-  proved require if first is some(guess) { labels.has(guess.label) }
-
-  claim is_drawn_from(result.0, labels, false)
-
-  count = min(places, labels.size)
-  blur = min(row.blur, tolerance / 2.0)
-  var left = Tournament(row.scores, tolerance), guesses = List<Guess<Int>>()
-  var is_clear = true, is_safe = true
-  guesses.reserve(count)
-  if first is some(guess) {
-    at = labels.find(guess.label) else panic("the winner is one of the labels")
-    is_safe = not row.scores[..at].any(score => score.minus(row.scores[at]).rounded.abs() < blur)
-    left.remove(at)
-    guesses.push(guess)
+  claim are_all_founded(rankings, network, known)
+  claim every node, guesses in old rankings { guesses.size == 0 or rankings[node].size > 0 }
+  claim every node in (old self).nodes {
+    rankings[node].size > 0 or is_cut_off(node, network, known)
   }
 
-  while guesses.size < count {
-    winner = left.winner()
-    safe = left.safe_winner(winner, blur)
-    is_clear = is_clear and safe == winner
-    is_safe = is_safe and safe is not none
+  claim if result and are_in_range(old rankings) { are_in_range(rankings) }
 
-    at = safe else winner
-    left.remove(at)
-    guesses.push(guess_of(at, row, labels))
-  }
-
-  (guesses, if not is_safe { :unsafe } else if is_clear { :clear } else { :mended })
-}
-
-fn guess_of(at: Int, row: Row, labels: [Int]) -> Guess<Int> {
-  Guess { label: labels[at], confidence: row.scores[at].rounded }
-}
-
-// It has no other labels, it's only empty if they are, and if it converged its scores are from 0
-// to 1.
-spec fn is_drawn_from(guesses: [Guess<Int>], labels: [Int], is_converged: Bool) -> Bool {
-  (guesses.size > 0 or labels.size == 0) and every guess in guesses {
-    labels.has(guess.label) and (not is_converged or 0.0 <= guess.confidence <= 1.0)
-  }
-}
-
-spec fn are_ranked_regions(ranked: [Ranked], regions: [region.Region], known: [Int?]) -> Bool {
-  ranked.size == regions.size
-    and every at, found in ranked { are_of(found.nodes, found.labels, regions[at], known) }
+  Ranked { nodes, rankings: own, is_converged, .. } = take self
+  are_scores = own.all(guesses => guesses.all(guess => 0.0 <= guess.confidence <= 1.0))
+  for at, guesses in take own { rankings[nodes[at]] = guesses }
+  is_converged and are_scores
 }
 
 // The known nodes have just their own labels, and each other label could have spread from one.

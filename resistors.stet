@@ -14,16 +14,15 @@ part filling, rankings, proofs/resistors
 import ./audit
 import ./conditions { Conditions }
 import ./grounding { Grounding }
+import ./labels/guess { certain }
 import ./labels/lead { Lead }
-import ./labels/masses { Masses, balanced_row }
-import ./labels/numbering { are_consistent, can_reach, is_cut_off, number_labels }
-import ./labels/scores {
-  Row, Scores, are_of, as_chance, chances_of, labels_around, regions_between,
-}
-import ./labels/tournament { Tournament }
+import ./labels/masses { Masses, balanced_row, score_with_masses }
+import ./labels/numbering { are_consistent, can_meet, can_reach, is_cut_off, number_labels }
+import ./labels/row { is_drawn_from }
+import ./labels/scores { Border, Scores, are_of, as_chance, regions_between }
 import ./network
 import ./outcome
-import ./solver/region
+import ./solver/region { Region }
 import ./solver/wide { Wide }
 
 pub type Network = network.Network
@@ -31,6 +30,7 @@ pub type Edge = network.Edge
 pub type Invalid = network.Invalid
 pub type Piece = grounding.Piece
 pub type Unbalanced = grounding.Unbalanced
+pub type Guess<Label: Owned> = guess.Guess<Label>
 pub type Outcome<T: Owned> = outcome.Outcome<T>
 pub type Unconverged = outcome.Unconverged
 pub type Options = region.Options

@@ -6,9 +6,11 @@
 
 import math
 import ../network { Network }
-import ./scores { Row, Scores, are_of, as_chance, blur_per_error }
 import ../solver/region { Options, Region, Settled, Tolerance }
 import ../solver/wide { Wide }
+import ./numbering { can_meet }
+import ./row { Row }
+import ./scores { Scores, are_of, as_chance, regions_between }
 
 // `error` estimates the most that `total` is off by.
 pub type Mass { total: Wide = Wide(0.0), error: F64 = 0.0 }
@@ -21,8 +23,35 @@ pub type Masses {
   by_label: Map<(Int, Int), Mass>,
 }
 
+// Scores every region, and finds the masses to balance them by. A label's mass isn't known until
+// every region of its piece has been scored.
+pub fn score_with_masses(
+  network: Network,
+  known: [Int?],
+  options: Options,
+) -> (List<Scores>, Masses) {
+  require known.size == network.node_count()
+
+  claim every scored in result.0 { can_meet(scored.nodes, scored.labels, network, known) }
+  claim every node, label in known {
+    label is not none or any scored in result.0 { scored.nodes.has(node) }
+  }
+
+  regions = regions_between(network, known)
+  spec all = regions
+  var masses = Masses(network, known), scored = List<Scores>()
+  for at, free in take regions {
+    invariant scored.size == at
+      and every done, found in scored { are_of(found.nodes, found.labels, all[done], known) }
+
+    scored.push(masses.score(free, known, options))
+  }
+
+  (scored, masses)
+}
+
 // Counts just the known nodes.
-pub fn Masses.new(network: Network, known: [Int?]) -> Masses {
+fn Masses.new(network: Network, known: [Int?]) -> Masses {
   var masses = Masses { pieces: List.filled(known.size, 0), sizes: [], by_label: Map() }
   for piece, nodes in network.pieces(List.filled(known.size, false)) {
     masses.sizes.push(nodes.size)
@@ -41,7 +70,7 @@ pub fn Masses.new(network: Network, known: [Int?]) -> Masses {
 const spare_sharpness = 100.0
 
 // Finds a region's chances, sharply enough to be balanced, and adds them to their labels' masses.
-pub fn Masses.score(edit self, take free: Region, known: [Int?], options: Options) -> Scores {
+fn Masses.score(edit self, take free: Region, known: [Int?], options: Options) -> Scores {
   claim are_of(result.nodes, result.labels, old free, known)
 
   piece = @pieces[free.nodes[0]]
@@ -87,6 +116,8 @@ const balanced_margin = 16.0
 
 // The balanced scores at the node that has this position in a region.
 pub fn balanced_row(scored: Scores, masses: [Mass], position: Int, tolerance: Tolerance) -> Row {
+  claim result.labels == scored.labels
+
   var shares = List.filled_by(masses.size, at => {
     as_chance(scored.columns[at].values[position]).over(masses[at].total)
   })
@@ -104,12 +135,7 @@ pub fn balanced_row(scored: Scores, masses: [Mass], position: Int, tolerance: To
   }
 
   error = from_chances / total.rounded + from_masses
-  is_converged = error * balanced_margin <= tolerance
-  Row {
-    scores: shares,
-    blur: if is_converged { blur_per_error * error } else { 0.0 },
-    is_converged,
-  }
+  Row(scored.labels, shares, tolerance, error, error * balanced_margin <= tolerance)
 }
 
 // A score that isn't a number is left out, so that it doesn't spoil the others.

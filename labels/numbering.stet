@@ -61,3 +61,14 @@ pub spec fn can_reach(node: Int, label: Int, network: Network, known: [Int?]) ->
 pub spec fn is_cut_off(node: Int, network: Network, known: [Int?]) -> Bool {
   every source, number in known { number is none or not network.are_joined(node, source) }
 }
+
+// None of these nodes is known, and each has a route to all of these labels. There are only no
+// labels if it has a route to none.
+pub spec fn can_meet(nodes: [Int], labels: [Int], network: Network, known: [Int?]) -> Bool {
+  every node in nodes {
+    0 <= node < known.size
+      and known[node] is none
+      and (every label in labels { can_reach(node, label, network, known) })
+      and (labels.size > 0 or is_cut_off(node, network, known))
+  }
+}

@@ -3,35 +3,35 @@
 // and the other known ones at 0.
 
 import ../network { Network }
-import ../solver/region { Options, Region, Settled }
+import ../solver/region { Options, Region, Settled, Tolerance }
 import ../solver/wide { Wide }
-
-// Two scores may each be off by several times their estimated error.
-pub const blur_per_error = 8.0
+import ./row { Row }
 
 // The known nodes cut the network into regions.
 pub fn regions_between(network: Network, known: [Int?]) -> List<Region> {
   region.regions_of(network, known.map(label => label is not none))
 }
 
-// The labels on a region's border, in order. A walk from the region can meet no other first.
-pub fn labels_around(free: Region, known: [Int?]) -> List<Int> {
-  claim are_of(free.nodes, result, free, known)
+// The label of each node in a region's `border`. Filling and ranking both get their labels and
+// chances from this, since a ranking has to begin with the very score that filling gives.
+pub type Border { by_position: List<Int> }
 
-  labels = free.border.map(node => known[node] else panic("only known nodes are held"))
-  Set.of(labels).keys().sorted()
+pub fn Border.new(free: Region, known: [Int?]) -> Border {
+  Border {
+    by_position: free.border.map(node => known[node] else panic("only known nodes are held")),
+  }
 }
 
-// A label's chances in a region, which may stray past 0 or 1. Filling and ranking both get theirs
-// here, since a ranking has to begin with the very score that filling gives.
-pub fn chances_of(label: Int, edit free: Region, known: [Int?], options: Options) -> Settled {
-  claim result.values.size == free.nodes.size
+// Each label once, in order. A walk from the region can meet no other first.
+pub fn Border.labels(self) -> List<Int> { Set.of(@by_position).keys().sorted() }
 
-  free.settle(held_for(label, free, known), [], options)
+// A label's chances in the region, which may stray past 0 or 1.
+pub fn Border.chances_of(self, label: Int, edit free: Region, options: Options) -> Settled {
+  free.settle(@held_for(label), [], options)
 }
 
-fn held_for(label: Int, free: Region, known: [Int?]) -> List<F64> {
-  free.border.map(node => if known[node] == label { 1.0 } else { 0.0 })
+fn Border.held_for(self, label: Int) -> List<F64> {
+  @by_position.map(given => if given == label { 1.0 } else { 0.0 })
 }
 
 // The chances of all the labels around a region.
@@ -42,15 +42,12 @@ pub type Scores {
   pub readonly columns: List<Settled>,
 }
 
-// Each label's score at one node, and how far apart errors could put two that are equal on paper.
-// Scores that didn't converge are taken as they are, so they have no blur.
-pub data Row { scores: List<Wide>, blur: F64, is_converged: Bool }
-
 pub fn Scores.new(edit free: Region, known: [Int?], options: Options) -> Scores {
   claim are_of(result.nodes, result.labels, old free, known)
 
-  labels = labels_around(free, known)
-  columns = labels.map(label => chances_of(label, edit free, known, options))
+  border = Border(free, known)
+  labels = border.labels()
+  columns = labels.map(label => border.chances_of(label, edit free, options))
   Scores { nodes: free.nodes, labels, columns }
 }
 
@@ -58,24 +55,24 @@ pub fn Scores.new(edit free: Region, known: [Int?], options: Options) -> Scores 
 pub fn Scores.sharpen(edit self, free: Region, known: [Int?], options: Options, sharpness: [F64]) {
   claim @nodes == old @nodes and @labels == old @labels
 
+  border = Border(free, known)
   for at, label in @labels {
-    free.sharpen(edit @columns[at], held_for(label, free, known), options, sharpness[at])
+    free.sharpen(edit @columns[at], border.held_for(label), options, sharpness[at])
   }
 }
 
 // The plain scores at the node that has this position in `nodes`.
-pub fn Scores.row(self, position: Int) -> Row {
+pub fn Scores.row(self, position: Int, tolerance: Tolerance) -> Row {
+  claim result.labels == @labels
+
   var error = 0.0, is_converged = true
   for column in @columns {
     error = max(error, column.verdict.worst_error)
     is_converged = is_converged and column.verdict.is_converged
   }
 
-  Row {
-    scores: @columns.map(column => as_chance(column.values[position])),
-    blur: if is_converged { blur_per_error * error } else { 0.0 },
-    is_converged,
-  }
+  scores = @columns.map(column => as_chance(column.values[position]))
+  Row(@labels, scores, tolerance, error, is_converged)
 }
 
 // A score can stray past 0 or 1 by its error, and a chance can't.

@@ -40,7 +40,7 @@ pub fn Tournament.winner(self) -> Int {
   highest = @highest[1]
   @first_where(score => {
     margin = @rough_margin(highest, score)
-    if margin.abs() > roughness { margin > 0.0 } else { highest.minus(score).rounded <= @tolerance }
+    margin > roughness or (margin >= -roughness and highest.minus(score).rounded <= @tolerance)
   })
 }
 

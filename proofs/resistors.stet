@@ -7,7 +7,7 @@ part of resistors
 proof fn region_is_confined(
   network: Network,
   given: Conditions,
-  free: region.Region,
+  free: Region,
   held: [F64],
   injected: [Wide],
   values: [Wide],
