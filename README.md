@@ -1,10 +1,16 @@
 # resistors
 
-A Stet package that treats a network's edges as conductors. Fix the values at some nodes, or inject
-flow there, and it finds every node's value and every edge's flow. It also measures the effective
-resistance between two nodes, and fills in unknown labels from a few known ones, or ranks them.
+This is a Stet package for things that spread through a network along every route at once, such as
+current, heat, seepage or influence. You say how well each edge conducts, and then fix the values at
+some nodes or inject flow there. The package finds every node's value and every edge's flow.
 
-Add it to a program with `stet add DIR local/resistors`, where DIR is this folder.
+It can also measure the effective resistance between two nodes, which tells how closely they're connected
+when every route counts. And from a few nodes whose labels you know, it can fill in the labels of the rest.
+
+## Getting started
+
+Run `stet add DIR local/resistors` in your program's folder, where DIR is this folder. Then put this in
+the program's src/main.stet, and start it with `stet run`. The comments show what it prints.
 
 ```stet
 import local/resistors { Edge, Network }
@@ -33,67 +39,51 @@ fn main() {
 }
 ```
 
-demo/main.stet has a Wheatstone bridge, a refusal and a small social network.
+demo/main.stet has a Wheatstone bridge, a refusal and a small social network. You can run it from this
+folder with `stet run demo/main.stet`.
 
-## Calls
+## The four calls
 
 | Call | What it returns |
 |-|-|
-| `solve(network, fixed, injected, options, references)` | `values` by node, `flows` by edge (positive from `from` to `to`), and the `residual`, which bounds the imbalance at every node that isn't fixed |
-| `resistance(network, from, to, options)` | The effective resistance, which is infinite if no route joins the two |
-| `fill_labels(network, known, options, scoring)` | For each node, the label that a random walk from it is likeliest to meet first, and that chance. With `scoring: :balanced`, it goes by balanced scores instead. A tie goes to the label that's listed first. It's none if there's no route to a known node |
-| `rank_labels(network, known, options, scoring)` | For each node, all the labels that a walk from it could meet first, in order, each with its score. The first is the one that `fill_labels` gives. It's empty if there's no route to a known node |
+| `solve(network, fixed, injected, options, references)` | It returns `values` by node and `flows` by edge. A flow is positive if it goes from the edge's `from` to its `to`. No node that isn't fixed gains or loses more flow than the `residual`. |
+| `resistance(network, from, to, options)` | It returns the effective resistance, which is infinite if no route joins the two nodes. |
+| `fill_labels(network, known, options, scoring)` | For each node, it returns the label that a random walk from there is likeliest to meet first, with that chance as its `confidence`. A node gets none if it has no route to a known one. |
+| `rank_labels(network, known, options, scoring)` | For each node, it returns all the labels that a walk from there could meet first, in order and with their scores. The first is the one that `fill_labels` gives. The list is empty if the node has no route to a known one. |
 
-Each answer comes as `:converged(answer)` or `:unconverged(answer)`. `or_fail()` takes a converged
-one or fails with `Unconverged`, and `best_effort()` takes either. An unconverged answer may be far
-off, or not finite.
+A route is a chain of edges whose conductances aren't 0, and a piece is all the nodes that routes join to
+each other. An edge with a conductance of 0, or from a node to itself, carries no flow and connects nothing.
 
-`Options { tolerance: 1e-10, max_iterations: 1000 }` are the defaults. To converge, the imbalances
-have to be within the tolerance of the flow that passes through. Converged values are within the
-tolerance of the true ones, as a fraction of their range, apart from being rounded to floats. **That rests
-on an estimate of their error, and not on a proved bound.** The estimate can be several times too low, so it
-has to be within a 64th of the tolerance. These may not converge:
-- Conductances that differ by more than about 15 powers of ten, as a narrow Gaussian kernel's do.
-- Values so far from 0 that the drop along a good conductor is under about 1e-22 of them. Subtract
-  the common part from the fixed values first.
-- Flows that overflow or underflow a float.
+### Converged and unconverged answers
+
+Each answer comes as `:converged(answer)` or `:unconverged(answer)`. An unconverged answer may be far
+off, or not finite. `or_fail()` takes a converged one or fails with `Unconverged`, and `best_effort()`
+takes either.
+
+The default options are `Options { tolerance: 1e-10, max_iterations: 1000 }`. In a converged answer, the
+values are within the tolerance of the true ones, as a fraction of their range, and so are labels' scores.
+The nodes' imbalances are within the tolerance of the flow that passes through. [Limits](#limits) has the
+rare exceptions.
 
 `max_iterations` can be up to 2^56, which you can give to mean no limit. A call keeps going while it's
-getting closer. Once it has stopped, it returns unconverged, usually within some 1,300 more iterations for
-each region and label.
+getting closer, and returns unconverged once it has stopped.
 
-A label is tied for the lead at a node if the score that was computed for it is within the
-tolerance of the highest there. That's a plain difference, so with a tolerance of 0.02 and scores of
-0.32, 0.333 and 0.347, just the last two are tied. Of those, the one that first appears in `known` wins,
-and the confidence is its own score. However loose the tolerance, a label can't win where a walk could
-never meet it first. An unconverged answer follows the same rule on the scores that it has.
+### Refusals
 
-In a converged answer, labels that are equal on paper come in the order that they're listed, with one
-exception. If two lie at the very edge of a tie below a higher one, as 1/4, 1/4 and 1/2 do at a tolerance
-of 0.25, plain filling may pick the later of the two. It stays converged, since its pick is still tied for
-the lead, but the plain ranking is then unconverged.
+A call fails with `Invalid` if it's given an unknown node, a negative conductance, a number that isn't
+finite, or two different values or labels for one node. The program panics if a count of nodes or iterations
+is negative or above 2^56, or if a tolerance isn't between 0 and 1, since those break their types.
 
-`solve` fails with `Unbalanced` if a connected piece has no fixed value and its injections don't add
-up to 0. That lists each such piece's nodes. If they do add up to 0, the piece's reference, or else its
-lowest node, gets the value 0, and is listed in the solution's `grounded`. An unknown node, a negative
-conductance, a number that isn't finite, or two values or labels for one node fails with `Invalid`. A
-count of nodes or iterations that's negative or above 2^56, or a tolerance that isn't between 0 and 1,
-breaks its type and panics.
-
-Injections only have to add up to 0 to within an allowance for rounding, which NOTES.md gives and you
-can't set. It can hide a real imbalance, which then shows in the residual. Along a path of three nodes,
-1e40, 1 and -1e40 are accepted, and converge with a residual of 1.
-
-What's left over comes off the node whose injections add up to the largest size, or the lowest such node
-on a tie, so a generator and an equal load at one node change no value. No rule can always tell where the
-rounding happened, so **a leftover can still cross a very weak edge and shift the values beyond it.** Say
-that 0.1, 0.2 and -0.3 are injected on one side of a conductance of 1e-15, and 5 and -5 at two nodes on the
-other. The leftover of 2.8e-17 then crosses it, and shifts that side by 0.028 in a converged answer.
+`solve` fails with `Unbalanced` if a piece has no fixed value and its injections don't add up to 0, since
+the flow then has nowhere to go. The refusal lists each such piece's nodes. Injections that are off only
+by rounding, as 0.1, 0.2 and -0.3 are, count as adding up to 0.
 
 ## Choosing the node to measure from
 
-Give `solve` a list of `references` to read values against nodes of your own choosing. That keeps the
-digits that subtracting afterward would lose.
+If a piece has no fixed value and its injections add up to 0, only the differences between its values mean
+anything. So its lowest node gets the value 0, and is listed in the solution's `grounded`. Give `solve` a
+list of `references` to measure from nodes of your own choosing instead. That keeps the digits that
+subtracting afterward would lose.
 
 ```stet
 import local/resistors { Edge, Network }
@@ -115,22 +105,21 @@ fn main() {
 
 A reference reads exactly 0, even in an unconverged answer, and takes the place of its piece's lowest
 node in `grounded`, which stays in ascending order. If a piece has several, the first that's listed is its
-reference. A node may be listed twice, and one that the network doesn't have fails with `Invalid`.
+reference, and the others are ordinary nodes. A node may be listed twice, and one that the network doesn't
+have fails with `Invalid`.
 
 **In a piece that has a fixed value, a reference does nothing,** since fixed values come back unchanged.
 You can tell, because it isn't in `grounded`. Nor does a reference absorb flow, so an unbalanced piece is
 still refused.
 
 Converged answers agree on every flow, and on every difference within a piece, to within the tolerance,
-whichever reference you choose. The choice can change how many iterations that takes. Near the solver's
-limits it can change whether the answer converges, as when the reference's only edge is 1e18 times weaker
-than the rest.
+whichever reference you choose. The choice can change how many iterations that takes.
 
 ## Balancing and ranking labels
 
 Plain scores are chances, so a label that has more known nodes, or better-connected ones, can take
-nearly everything. Balancing makes up for that. A label's mass is the sum of its chances over a
-connected piece, where each known node counts once. At each node, each label's chance is divided by its
+nearly everything. Passing `scoring: :balanced` makes up for that. A label's mass is the sum of its chances
+over a piece, where each known node counts once. At each node, each label's chance is divided by its
 mass, and the results are scaled to add up to 1.
 
 ```stet
@@ -163,14 +152,64 @@ fn main() {
 **A balanced score isn't a chance.** Balancing treats the labels as if their groups were about the same
 size, so plain scores can do better when many nodes are known and the groups differ much in size.
 
+### Ties
+
+A label is tied for the lead at a node if the score that was computed for it is within the
+tolerance of the highest there. That's a plain difference, so with a tolerance of 0.02 and scores of
+0.32, 0.333 and 0.347, just the last two are tied. Of those, the one that first appears in `known` wins,
+and the confidence is its own score. However loose the tolerance, a label can't win where a walk could
+never meet it first.
+
 Each place in a ranking goes to the label that would win among those left, and the scores aren't scaled
-again. Ties go by the order in `known`, so a later place's score can be up to the tolerance higher.
-Scores that aren't numbers come last. These may be unconverged where plain filling converges:
-- A balanced answer, if the limit on iterations is tight or the tolerance is near the solver's precision.
-  Dividing by a small mass magnifies errors, so it needs sharper chances.
-- A plain ranking, if filling's winner can't be told from a label that's listed earlier. That takes two
-  equal scores that are almost exactly one tolerance below the highest, so it's met with a loose
-  tolerance, and a slightly different one usually avoids it.
+again. So a later place's score can be up to the tolerance higher. In a converged answer, labels that are
+equal on paper come in the order that they're listed, with one exception that's under [Limits](#limits).
+An unconverged answer follows the same rules on the scores that it has, and any that aren't numbers come
+last.
+
+## Limits
+
+Most networks meet none of these.
+
+### How far a converged answer can be trusted
+- **Its accuracy rests on an estimate of its error, and not on a proved bound.** The estimate can be several
+  times too low, so it has to be within a 64th of the tolerance.
+- A tolerance that's finer than a float is met only to the nearest float, for scores as well as values. At a
+  tolerance of 1e-20, a score of 2/3 converges as 0.6666666666666666, which is off by 3.7e-17.
+
+### What may not converge
+- A network may not converge if its conductances differ by more than about 15 powers of ten, as a narrow
+  Gaussian kernel's do. Near that limit, the choice of reference can decide it. A 100 by 100 grid that
+  converges with no reference doesn't with one whose only edge is 1e30 times weaker than the rest.
+- Values may not converge if they're so far from 0 that the drop along a good conductor is under about
+  1e-22 of them. Subtract the common part from the fixed values first.
+- Flows that overflow or underflow a float may not converge. Nor may values under about 1e-305, even where
+  no flow underflows.
+- A balanced answer may not converge where plain filling does, if the limit on iterations is tight or the
+  tolerance is near the solver's precision. Dividing by a small mass magnifies errors, so it needs sharper
+  chances.
+
+Once a call has stopped getting closer, it usually returns within some 1,300 more iterations for each label
+and region. A region is a part of the network that fixed, grounded or labeled nodes cut off from the rest.
+
+### Equal labels at the edge of a tie
+Two equal labels can lie at the very edge of a tie below a higher one, as 1/4, 1/4 and 1/2 do at a tolerance
+of 0.25. Plain filling may then pick the later of the two. It stays converged, since its pick is still tied
+for the lead. But a plain ranking is unconverged whenever filling's winner can't be told from a label that's
+listed earlier. This comes up with loose tolerances, and a slightly different one usually avoids it.
+
+### What rounding leaves over
+Injections only have to add up to 0 to within an allowance for rounding, which NOTES.md gives and you
+can't set. It can hide a real imbalance. Along a path of three nodes, 1e40, 1 and -1e40 are accepted, and
+converge with a residual of 1.
+
+What's left over in a piece comes off the node whose injections add up to the largest size, or the lowest
+such node on an exact tie, so a generator and an equal load at one node change no value. The leftover shows
+in the residual, which is judged against the flow through the whole network.
+
+No rule can always tell where the rounding happened, so **a leftover can still cross a very weak edge and
+shift the values beyond it.** Say that 0.1, 0.2 and -0.3 are injected on one side of a conductance of 1e-15,
+and 5 and -5 at two nodes on the other. The leftover of 2.8e-17 then crosses it, and shifts that side by
+0.028 in a converged answer.
 
 ## How it works
 
@@ -183,23 +222,24 @@ With a million nodes, on one core, test/large.stet took 0.6 s for a chain, 3 s f
 17 s for three million random edges, in at most 1.2 GB. Each resistance takes one such solve, and so
 does each label, so the time for labels is their number times the network's size.
 
-A ranking or a balanced answer keeps a score for each label that a node could meet first. It may refine
-converged scores further, so that their errors don't decide a tie, and then a label gets at most twice
-`max_iterations`. With a few labels, they took 1.1 to 2 times as long as plain
-filling, and 100,000 small pieces with labels of their own took 0.15 s. With 100 to 1,000 labels in one
-region they took up to 2.6 times as long, and 3.2 for a balanced ranking of 500 labels on a tree.
+Plain filling holds just one label's scores at a time. A ranking or a balanced answer keeps a score for each
+label that a node could meet first, and for no other. It may refine converged scores further, so that their
+errors don't decide a tie, and then a label gets at most twice `max_iterations`.
+
+With a few labels, rankings and balanced answers took 1.1 to 2 times as long as plain filling, and 100,000
+small pieces with labels of their own took 0.15 s. With 100 to 1,000 labels in one region they took up to
+2.6 times as long, and 3.2 for a balanced ranking of 500 labels on a tree.
 
 ## What's proved
 
 These hold for every call that returns or fails, converged or not, unless they say otherwise. None of
-them says that an answer is accurate, which is [only tested](#only-tested). A route is a chain of edges
-whose conductances aren't 0.
+them says that an answer is accurate, which is [only tested](#only-tested).
 
-Of all four calls:
+These are proved of all four calls:
 - Input is refused as `Invalid` exactly when it's invalid. That's so of `Network` too.
 - `or_fail()` returns a converged answer, and fails on any other.
 
-Of `solve`:
+These are proved of `solve`:
 - Fixed values come back unchanged.
 - In a converged answer, if a piece has fixed values and no injection is listed at any of its other nodes,
   each of its values lies from its lowest fixed value to its highest, exactly. It's only tested that
@@ -219,12 +259,12 @@ Of `solve`:
   ways, they balance exactly when their sum is within the allowance that NOTES.md gives. For whole
   numbers whose sizes add up to less than 2^53, the sum has to be 0.
 
-Of `resistance`:
+These are proved of `resistance`:
 - If no route joins the two nodes, it's converged and infinite. Otherwise, one that isn't finite is
   marked unconverged, which is checked on every call.
 - From a node to itself, it's 0.
 
-Of `fill_labels`, plain or balanced:
+These are proved of `fill_labels`, plain or balanced:
 - A known node keeps its label, with a confidence of 1.
 - A node has a label exactly when it has a route to a known node. Its label is that of a known node that
   it has a route to.
@@ -232,7 +272,7 @@ Of `fill_labels`, plain or balanced:
   picks a winner from a node's plain scores. It's only tested that the step gets the right scores in the
   right order, that it subtracts them correctly, and that its pick is the one that's returned.
 
-Of `rank_labels`, plain or balanced:
+These are proved of `rank_labels`, plain or balanced:
 - A known node has just its own label, with a score of 1.
 - A node's ranking is empty exactly when it has no route to a known node. For each label in it, the node
   has a route to one that was given that label.
@@ -256,28 +296,28 @@ The code tests these of its own answer, and it's proved that one which fails is 
   claims.
 
 ### Only tested
-- That the solver converges, that `solve` keeps to `max_iterations`, and that a label keeps to twice
-  that. That dense groups on a few hubs take tens of iterations.
-- That converged values, flows, resistances and confidences are within the tolerance of the true ones,
-  and that a node's label is tied for its likeliest. They're compared with a solver in exact arithmetic, on
-  drawn networks of up to 15 nodes, with numbers of either sign and pieces that have no fixed value.
-  Larger ones are compared with a plain dense solver, or with known results. It rests on the solver's
-  estimate of its error.
-- That converged flows, and differences between values in one piece, agree to within the tolerance
-  whichever reference you choose.
-- That a piece with no reference, or with a fixed value, gets exactly the values that it would if
-  `references` were empty.
-- That labels which are equal on paper are found to be tied in a converged answer. That rests on the
-  solver's estimate of its error, which has to be within a 64th of the tolerance in each score.
-- That a label never wins where a walk could never meet it first, and that a ranking has exactly the
-  labels that a walk could, once each.
-- The masses, the balanced scores and their winner, and the order of a ranking. That includes that
-  converged scores are within the tolerance of the true ones, and that labels which are equal on paper
-  come in the order that they're listed, apart from the exception above. Both rest on the solver's
-  estimate of its error.
-- That a ranking begins with what filling gives, and that no piece changes the scores in another.
-- That where a piece's injections balance only to within rounding, the leftover comes off its largest net
-  injection, and that splitting an injection into several with the same sum changes no value or flow.
-- That an unconverged solution's flows match its values, where nothing has overflowed.
-- Which node or edge an `Invalid` names.
-- That no call panics or runs forever, and that one gives up when it has stopped getting closer.
+The tests check each of these, but nothing proves it.
+- The solver converges, `solve` keeps to `max_iterations`, and a label keeps to twice that. Dense groups on
+  a few hubs take tens of iterations.
+- Converged values, flows, resistances and confidences are within the tolerance of the true ones, and a
+  node's label is tied for its likeliest. They're compared with a solver in exact arithmetic, on drawn
+  networks of up to 15 nodes, with numbers of either sign and pieces that have no fixed value. Larger ones
+  are compared with a plain dense solver, or with known results. This rests on the solver's estimate of its
+  error.
+- Converged flows, and differences between values in one piece, agree to within the tolerance whichever
+  reference you choose.
+- A piece with no reference, or with a fixed value, gets exactly the values that it would if `references`
+  were empty.
+- Labels that are equal on paper are found to be tied in a converged answer. That rests on the solver's
+  estimate of its error, which has to be within a 64th of the tolerance in each score.
+- A label never wins where a walk could never meet it first, and a ranking has exactly the labels that a
+  walk could, once each.
+- The masses, the balanced scores and their winner, and the order of a ranking are right. Converged scores
+  are within the tolerance of the true ones, and labels that are equal on paper come in the order that
+  they're listed, apart from the exception above. Both rest on the solver's estimate of its error.
+- A ranking begins with what filling gives, and no piece changes the scores in another.
+- Where a piece's injections balance only to within rounding, the leftover comes off its largest net
+  injection. Splitting an injection into several with the same sum changes no value or flow.
+- An unconverged solution's flows match its values, where nothing has overflowed.
+- An `Invalid` names the node or edge that's at fault.
+- No call panics or runs forever, and one gives up when it has stopped getting closer.
