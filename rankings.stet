@@ -188,8 +188,15 @@ fn Ranked.store(
   proved require can_meet(@nodes, @labels, network, known)
   proved require are_all_founded(rankings, network, known)
 
+  claim every node, guesses in rankings {
+    if (old self).nodes.has(node) {
+      is_drawn_from(guesses, (old self).labels)
+    } else {
+      identical(guesses, (old rankings)[node])
+    }
+  }
+
   claim are_all_founded(rankings, network, known)
-  claim every node, guesses in old rankings { guesses.size == 0 or rankings[node].size > 0 }
   claim every node in (old self).nodes {
     rankings[node].size > 0 or is_cut_off(node, network, known)
   }
